@@ -1,0 +1,75 @@
+// Reads a trip log, which has an event on each line and, once it's labelled, a line for its fault:
+//
+//     2027-01-05T06:14:09Z pantograph arc
+//     fault: iced wire
+pub module
+
+import time
+
+// The events have no timestamps, so that a phrase such as "06" is never found in one.
+pub data Trip { events: List<Str>, fault: Str? }
+
+pub table Mistake | message: Str {
+  no_timestamp    | "expected a timestamp and an event, or \"fault: NAME\""
+  no_event        | "there's no event after the timestamp"
+  blank_fault     | "there's no name after \"fault:\""
+  second_fault    | "the log already has a different fault"
+}
+
+pub data BadLine { number: Int, mistake: Mistake }
+
+const blanks = ascii_set(" \t")
+const zone_starts = ascii_set("Z+-")
+
+// Returns the first word, and the rest without the blanks before it.
+fn cut_word(text: Str) -> (Str, Str) {
+  end = text.find_in(blanks) else text.size
+  (text[..end], text[end..].trim_start())
+}
+
+fn is_date(word: Str) -> Bool { time.Date.parse(word) is not none }
+
+// Accepts Z, or an offset such as +01, +0100 or +01:00.
+fn is_zone(word: Str) -> Bool { time.parse("2000-01-01T00:00:00{word}") is not none }
+
+// The trainer only has to find where a timestamp ends, so the seconds and the zone may be left out.
+fn is_time(word: Str) -> Bool {
+  end = word.find_in(zone_starts) else word.size
+  clock = word[..end].replace(":59:60", ":59:59")  // TimeOfDay has no leap seconds.
+  time.TimeOfDay.parse(clock) is not none and (end == word.size or is_zone(word[end..]))
+}
+
+// Returns what follows the line's timestamp, or none if it doesn't begin with one.
+fn after_timestamp(line: Str) -> Str? {
+  (first, rest) = cut_word(line)
+  if is_time(first) { return rest }
+  if first.cut('T') is (date, some(clock)) and is_date(date) and is_time(clock) { return rest }
+
+  (second, event) = cut_word(rest)
+  if is_date(first) and is_time(second) { event } else { none }
+}
+
+pub fn parse(text: Str) -> Trip fails BadLine {
+  var events = List<Str>(), fault: Str? = none
+  for index, padded in text.trim_prefix("\u{feff}").lines() {
+    number = index + 1
+    line = padded.trim()
+    if line.is_empty() { continue }
+
+    if line.strip_prefix("fault:") is some(label) {
+      name = label.trim()
+      if name.is_empty() { fail BadLine { number, mistake: :blank_fault } }
+      if fault is some(earlier) and earlier != name {
+        fail BadLine { number, mistake: :second_fault }
+      }
+
+      fault = name
+    } else {
+      event = after_timestamp(line) else fail BadLine { number, mistake: :no_timestamp }
+      if event.is_empty() { fail BadLine { number, mistake: :no_event } }
+      events.push(event)
+    }
+  }
+
+  Trip { events, fault }
+}
