@@ -48,3 +48,14 @@ pub fn best_split(logs: [Example], min_leaf: Int) -> (Size, Size)? {
 
   best
 }
+
+// Writes the tree as "(phrase<=threshold low high)", with the mix for a leaf.
+pub fn tree_text(logs: [Example], max_depth: Int, min_leaf: Int) -> Text {
+  if max_depth > 0 and best_split(logs, min_leaf) is some((phrase, threshold)) {
+    low = tree_text(logs.filter(log => log.counts[phrase] <= threshold), max_depth - 1, min_leaf)
+    high = tree_text(logs.filter(log => log.counts[phrase] > threshold), max_depth - 1, min_leaf)
+    return "({phrase}<={threshold} {low} {high})"
+  }
+
+  "{List.filled_by(4, fault => logs.count(log => log.fault == fault))}"
+}

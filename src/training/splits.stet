@@ -6,6 +6,8 @@ import ./examples { Example, Mix, Shape, mix_of }
 // A log goes to the low side if the phrase occurs in it at most `threshold` times.
 pub data Split { phrase: Size, threshold: Size }
 
+pub fn Split.is_low(self, counts: [Size]) -> Bool { counts[@phrase] <= @threshold }
+
 pub type LeafSize = Int where 1 <= it, "must be at least 1"
 
 // For each side of a split, the sum of its squared fault counts divided by its size, added up.
