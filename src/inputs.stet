@@ -1,0 +1,53 @@
+// Reads the files that the commands are given, and words what's wrong with them.
+import io
+import logs/phrases { Counter, Phrase }
+import logs/trip
+import training/model { LabelledLog }
+
+// Why a command can't go on, with a line for each reason.
+pub data Refusal { reasons: List<Text> }
+
+pub fn refusal(reason: Str) -> Refusal { Refusal { reasons: [reason] } }
+
+fn read_text(path: Path) -> Text {
+  io.read_text(path) catch e { fail refusal(e.unquoted()) }
+}
+
+pub fn read_phrases(path: Path) -> List<Phrase> { phrases.parse(read_text(path)) }
+
+pub fn counter_for(listed: [Phrase], source: Path) -> Counter {
+  Counter(listed) catch e { fail refusal("{source.text()}: {e.message()}") }
+}
+
+pub data CountedLog { counts: List<Size>, fault: Text? }
+
+pub fn read_log(path: Path, counter: Counter) -> CountedLog {
+  text = read_text(path)
+  log = trip.parse(text) catch e {
+    fail refusal("{path.text()}:{e.number}: {e.mistake.message}")
+  }
+
+  CountedLog { counts: counter.count(log.events), fault: log.fault }
+}
+
+fn read_labelled_log(path: Path, counter: Counter) -> LabelledLog {
+  log = read_log(path, counter)
+  fault = log.fault else fail refusal("{path.text()}: there's no \"fault: NAME\" line")
+  LabelledLog { counts: Frozen.of(log.counts), fault }
+}
+
+fn is_hidden(name: Str) -> Bool { name.split('/').any(part => part.starts_with(".")) }
+
+// Reads every log in and below the folder, in order of name. A bad log is never skipped, since that
+// would change the tree, but all the bad ones are reported together.
+pub fn read_labelled_logs(folder: Path, counter: Counter) -> List<LabelledLog> {
+  entries = io.walk(folder, below => not is_hidden(below)) catch e { fail refusal(e.unquoted()) }
+  var logs = List<LabelledLog>(), reasons = List<Text>()
+  for entry in entries {
+    if entry.stat.kind is :folder or is_hidden(entry.name) { continue }
+    logs.push(read_labelled_log(entry.path, counter)) catch e { reasons.append(e.reasons) }
+  }
+
+  if not reasons.is_empty() { fail Refusal { reasons } }
+  logs
+}

@@ -1,0 +1,41 @@
+// A tree together with the names of its phrases and faults.
+pub module
+
+import ./examples { Example, Shape }
+import ./splits { LeafSize }
+import ./tree { Node }
+
+pub data LabelledLog { counts: Frozen<List<Size>>, fault: Text }
+
+// The faults are sorted, so that the order of the logs has no effect on the model.
+pub data Model { phrases: List<Text>, faults: List<Text>, root: Node }
+
+// Even a tree that's one leaf would hold fewer logs than the minimum.
+pub data TooFewLogs {}
+
+fn examples_of(logs: [LabelledLog], faults: [Text]) -> List<Example> {
+  logs.map(log => Example {
+    counts: log.counts,
+    fault: faults.find(log.fault) else panic("every log's fault is listed"),
+  })
+}
+
+pub fn train(phrases: [Text], logs: [LabelledLog], max_depth: Size, min_leaf: LeafSize) -> Model
+    fails TooFewLogs {
+  if logs.size < min_leaf { fail TooFewLogs {} }
+
+  faults = Set.of(logs.map(log => log.fault)).keys().sorted()
+  shape = Shape { phrase_count: phrases.size, fault_count: faults.size }
+  Model { phrases, faults, root: tree.grow(examples_of(logs, faults), shape, max_depth, min_leaf) }
+}
+
+test "faults are numbered in sorted order, and too few logs are refused" {
+  logs = [
+    LabelledLog { counts: Frozen.of([0]), fault: "ice" },
+    LabelledLog { counts: Frozen.of([0]), fault: "door" },
+    LabelledLog { counts: Frozen.of([0]), fault: "ice" },
+  ]
+  expect train(["arc"], logs, 1, 3)
+    == Model { phrases: ["arc"], faults: ["door", "ice"], root: :leaf(tree.Leaf { mix: [1, 2] }) }
+  expect train(["arc"], logs, 1, 4) fails TooFewLogs {}
+}
