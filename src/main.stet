@@ -3,7 +3,9 @@ import cli
 import io
 import system
 import report/rules
+import report/scores
 import training/model
+import training/scoring { Division, Percent }
 import training/splits { LeafSize }
 import ./inputs { refusal }
 
@@ -12,9 +14,11 @@ type Command =
   | train(logs: cli.File, Train)  // grow a tree from a folder of labelled logs, and print its rules
 
 data Train {
-  phrases: cli.File,       // the phrases to count, one on each line
-  max_depth: Size = 4,     // the most splits on any path
-  min_leaf: LeafSize = 2,  // the fewest logs in any leaf
+  phrases: cli.File,        // the phrases to count, one on each line
+  max_depth: Size = 4,      // the most splits on any path
+  min_leaf: LeafSize = 2,   // the fewest logs in any leaf
+  hold_back: Percent = 20,  // the percentage of the logs to keep for scoring
+  seed: u64 = 1,            // chooses which logs are held back
 }
 
 Command is cli.Cli
@@ -27,13 +31,16 @@ fn print(text: Str) {
 fn train(folder: Path, options: Train) {
   phrases = inputs.read_phrases(options.phrases.path())
   logs = inputs.read_labelled_logs(folder, inputs.counter_for(phrases, options.phrases.path()))
+  Division { training, held_back } = scoring.divide(logs, options.hold_back, options.seed)
+  sizes = "{training.size.with_noun("log")}, with {held_back.size.with_commas()} held back"
   trained = model.train(
-    phrases, logs, options.max_depth, options.min_leaf,
+    phrases, training, options.max_depth, options.min_leaf,
   ) catch model.TooFewLogs(_) {
-    fail refusal("too few logs to train on: {logs.size}, and --min-leaf is {options.min_leaf}")
+    fail refusal("can't train on {sizes}, since --min-leaf is {options.min_leaf}")
   }
 
-  print("Trained on {logs.size.with_noun("log")}.\n\n{rules.text(trained)}")
+  score = scoring.score(trained, held_back)
+  print("Trained on {sizes}.\n\n{rules.text(trained)}\n{scores.text(score)}")
 }
 
 fn run(command: Command) {

@@ -22,10 +22,10 @@ fn refused(message: Str) -> CommandResult {
   CommandResult { exit_code: 1, stderr: "fault-tree: {message}\n" }
 }
 
-const train_all = "train logs --phrases phrases"
+const train_all = "train logs --phrases phrases --hold-back 0"
 
 const full_tree = """
-  Trained on 5 logs.
+  Trained on 5 logs, with 0 held back.
 
   if "pantograph arc" <= 1:
       if "door sensor timeout" <= 0:
@@ -34,6 +34,8 @@ const full_tree = """
           -> door jam (2 logs: 2 door jam)
   else ("pantograph arc" > 1):
       -> iced wire (2 logs: 2 iced wire)
+
+  No logs were held back, so there's no score.
 
   """
 
@@ -45,12 +47,14 @@ test "train prints nested rules" with scenarios {
 
 test "either limit leaves a leaf with a mix of faults" with scenarios {
   rules_text = """
-    Trained on 5 logs.
+    Trained on 5 logs, with 0 held back.
 
     if "pantograph arc" <= 1:
         -> door jam (3 logs: 2 door jam, 1 worn strip)
     else ("pantograph arc" > 1):
         -> iced wire (2 logs: 2 iced wire)
+
+    No logs were held back, so there's no score.
 
     """
   with_depot(() => {
@@ -62,8 +66,24 @@ test "either limit leaves a leaf with a mix of faults" with scenarios {
 test "a leaf lists its commonest fault first, and control characters are replaced" with scenarios {
   with_depot(() => {
     write_file("logs/4", "fault: a\u{1b}[2J")
-    expect run_command("{train_all} --max-depth 0").stdout
-      .ends_with("\n-> iced wire (5 logs: 2 iced wire, 1 a\u{fffd}[2J, 1 door jam, 1 worn strip)\n")
+    expect run_command("{train_all} --max-depth 0").stdout.lines()[2]
+      == "-> iced wire (5 logs: 2 iced wire, 1 a\u{fffd}[2J, 1 door jam, 1 worn strip)"
+  })
+}
+
+test "held-back logs are scored, and aren't trained on" with scenarios {
+  with_depot(() => {
+    // Each log has a fault of its own, so a tree can only be right about one that it has seen.
+    for number in 0..10 {
+      write_file("unique/{number}", "{"06:00 pantograph arc\n".repeat(number)}fault: f{number}")
+    }
+
+    report = run_command("train unique --phrases phrases --min-leaf 1 --max-depth 9").stdout
+    expect report.starts_with("Trained on 8 logs, with 2 held back.\n")
+    expect report.contains("\nScore on the held-back logs: 0 of 2 right (0%)\n")
+    for number in 0..10 {
+      expect report.contains("-> f{number} ") != report.contains("f{number}: 0 of 1 right")
+    }
   })
 }
 
@@ -96,15 +116,17 @@ test "missing files, bad phrases and too few logs are refused" with scenarios {
     expect run_command("train x --phrases phrases") == refused("x: no such file or folder")
     expect run_command("train logs --phrases x") == refused("x: no such file or folder")
     expect run_command("{train_all} --min-leaf 6")
-      == refused("too few logs to train on: 5, and --min-leaf is 6")
+      == refused("can't train on 5 logs, with 0 held back, since --min-leaf is 6")
     write_file("phrases", "arc\narc\n")
     expect run_command(train_all) == refused("phrases: \"arc\" is listed twice")
   })
 }
 
 test "an option that's out of range exits with 2" with scenarios {
-  option = each("--min-leaf 0", "--max-depth -1")
-  with_depot(() => { expect run_command("{train_all} {option}").exit_code == 2 })
+  option = each("--min-leaf 0", "--max-depth -1", "--hold-back 100")
+  with_depot(() => {
+    expect run_command("train logs --phrases phrases {option}").exit_code == 2
+  })
 }
 
 test "a reader that goes away ends the tool with 141" with scenarios {

@@ -10,6 +10,10 @@ pub data LabelledLog { counts: Frozen<List<Size>>, fault: Text }
 // The faults are sorted, so that the order of the logs has no effect on the model.
 pub data Model { phrases: List<Text>, faults: List<Text>, root: Node }
 
+pub fn Model.likeliest_fault(self, counts: [Size]) -> Str {
+  @faults[tree.follow(@root, counts).leaf.likeliest()]
+}
+
 // Even a tree that's one leaf would hold fewer logs than the minimum.
 pub data TooFewLogs {}
 

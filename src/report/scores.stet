@@ -1,0 +1,35 @@
+// Writes how a tree did on the logs that were held back.
+pub module
+
+import training/scoring { FaultScore }
+import ./wording { safe }
+
+// This rounds down, so that 100% means no mistakes.
+fn share_text(right: Int, total: Int) -> Text {
+  "{right.with_commas()} of {total.with_commas()} right ({right * 100 / total}%)"
+}
+
+pub fn text(rows: [FaultScore]) -> Text {
+  if rows.is_empty() { return "No logs were held back, so there's no score.\n" }
+
+  overall = share_text(rows.sum(row => row.right), rows.sum(row => row.total))
+  var out = "Score on the held-back logs: {overall}\n"
+  for row in rows {
+    out.add("    {safe(row.fault)}: {share_text(row.right, row.total)}\n")
+  }
+
+  out
+}
+
+test "the score is given overall and for each fault" {
+  rows = [
+    FaultScore { fault: "door", right: 999, total: 1000 },
+    FaultScore { fault: "ice", right: 2, total: 2 },
+  ]
+  expect text(rows) == """
+    Score on the held-back logs: 1,001 of 1,002 right (99%)
+        door: 999 of 1,000 right (99%)
+        ice: 2 of 2 right (100%)
+
+    """
+}

@@ -1,0 +1,38 @@
+import ./model as models
+
+fn log(count: Size, fault: Str) -> LabelledLog { LabelledLog { counts: Frozen.of([count]), fault } }
+
+fn numbered(count: Size) -> List<LabelledLog> {
+  List.filled_by(count, number => log(number, "ice"))
+}
+
+fn numbers(logs: [LabelledLog]) -> List<Size> { logs.map(log => log.counts[0]) }
+
+test "the share is rounded down" {
+  expect divide(numbered(9), 20, 1).held_back.size == 1
+  expect divide(numbered(10), 20, 1).held_back.size == 2
+  expect divide(numbered(10), 0, 1).held_back.size == 0
+  expect divide(numbered(1), 99, 1).training.size == 1
+}
+
+test "every log is on exactly one side" (count: u8, percent: Percent, seed: u64) {
+  Division { training, held_back } = divide(numbered(count), percent, seed)
+  expect numbers(training + held_back).sorted() == numbers(numbered(count))
+}
+
+test "the seed decides which logs are held back" {
+  logs = numbered(100)
+  expect divide(logs, 20, 1) == divide(logs, 20, 1)
+  expect numbers(divide(logs, 20, 1).held_back).sorted()
+    != numbers(divide(logs, 20, 2).held_back).sorted()
+}
+
+test "each fault is scored, and one that was never trained on is always wrong" {
+  trained = models.train(["arc"], [log(0, "door"), log(3, "ice")], 1, 1)
+  held_back = [log(5, "ice"), log(0, "door"), log(0, "ice"), log(1, "ice"), log(0, "brake")]
+  expect score(trained, held_back) == [
+    FaultScore { fault: "brake", right: 0, total: 1 },
+    FaultScore { fault: "door", right: 1, total: 1 },
+    FaultScore { fault: "ice", right: 2, total: 3 },
+  ]
+}
