@@ -7,3 +7,4 @@ folder src/report restricted
 // All that this program may access. If its code needs more, stet check says what to add.
 limits src/main.stet
   may read args
+  may edit $--save

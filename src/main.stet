@@ -4,7 +4,8 @@ import io
 import system
 import report/rules
 import report/scores
-import training/model
+import training/model { Model }
+import training/saved
 import training/scoring { Division, Percent }
 import training/splits { LeafSize }
 import ./inputs { refusal }
@@ -19,6 +20,7 @@ data Train {
   min_leaf: LeafSize = 2,   // the fewest logs in any leaf
   hold_back: Percent = 20,  // the percentage of the logs to keep for scoring
   seed: u64 = 1,            // chooses which logs are held back
+  save: cli.File?,          // where to save the tree
 }
 
 Command is cli.Cli
@@ -28,7 +30,29 @@ fn print(text: Str) {
   io.with_stdout(add => add(text)) catch e { fail refusal("the output is incomplete: {e.text()}") }
 }
 
+fn check_destination(destination: Path, folder: Path, phrases: Path) {
+  is_input = (io.is_same_file(destination, phrases) or io.is_within(destination, folder)) catch e {
+    fail refusal(e.unquoted())
+  }
+
+  if is_input {
+    fail refusal("--save can't name the phrases file, or a file in the logs folder")
+  }
+}
+
+fn save(trained: Model, destination: Path) {
+  contents = saved.encode(trained) catch TooDeep(_) {
+    fail refusal("the tree is too deep to save, so lower --max-depth")
+  }
+
+  io.save(destination, contents) catch e { fail refusal(e.unquoted()) }
+}
+
 fn train(folder: Path, options: Train) {
+  if options.save is some(file) {
+    check_destination(file.path(), folder, options.phrases.path())
+  }
+
   phrases = inputs.read_phrases(options.phrases.path())
   logs = inputs.read_labelled_logs(folder, inputs.counter_for(phrases, options.phrases.path()))
   Division { training, held_back } = scoring.divide(logs, options.hold_back, options.seed)
@@ -38,6 +62,8 @@ fn train(folder: Path, options: Train) {
   ) catch model.TooFewLogs(_) {
     fail refusal("can't train on {sizes}, since --min-leaf is {options.min_leaf}")
   }
+
+  if options.save is some(file) { save(trained, file.path()) }
 
   score = scoring.score(trained, held_back)
   print("Trained on {sizes}.\n\n{rules.text(trained)}\n{scores.text(score)}")

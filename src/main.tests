@@ -1,5 +1,8 @@
 // These tests run the real main on a simulated machine.
-import server/scenarios { CommandResult, read_file, run_command, start_command, write_file }
+import server/scenarios {
+  CommandResult, check_all_or_nothing, check_concurrent, read_file, run_command, start_command,
+  write_file,
+}
 
 fn with_depot(scene: fn()) {
   files = [
@@ -120,6 +123,31 @@ test "missing files, bad phrases and too few logs are refused" with scenarios {
     write_file("phrases", "arc\narc\n")
     expect run_command(train_all) == refused("phrases: \"arc\" is listed twice")
   })
+}
+
+test "--save writes the tree, and never over an input" with scenarios {
+  with_depot(() => {
+    expect run_command("{train_all} --min-leaf 1 --save tree")
+      == CommandResult { stdout: full_tree }
+    expect saved.decode(read_file("tree") else "").faults == ["door jam", "iced wire", "worn strip"]
+    for input in ["phrases", "logs/1", "logs/older/../new"] {
+      expect run_command("{train_all} --save {input}")
+        == refused("--save can't name the phrases file, or a file in the logs folder")
+    }
+  })
+}
+
+test "whatever fails, the saved tree is the old one or the new one" with scenarios {
+  with_depot(() => {
+    expect run_command("{train_all} --max-depth 0 --save tree").exit_code == 0
+    check_all_or_nothing("{train_all} --save tree")
+  })
+}
+
+test "two runs that save to one file act as if one ran after the other" with scenarios {
+  with_depot(
+    () => check_concurrent("{train_all} --save tree", "{train_all} --max-depth 0 --save tree")
+  )
 }
 
 test "an option that's out of range exits with 2" with scenarios {

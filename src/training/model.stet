@@ -1,6 +1,7 @@
 // A tree together with the names of its phrases and faults.
 pub module
 
+import json { Json }
 import ./examples { Example, Shape }
 import ./splits { LeafSize }
 import ./tree { Node }
@@ -9,6 +10,10 @@ pub data LabelledLog { counts: Frozen<List<Size>>, fault: Text }
 
 // The faults are sorted, so that the order of the logs has no effect on the model.
 pub data Model { phrases: List<Text>, faults: List<Text>, root: Node }
+  where root.fits(Shape { phrase_count: phrases.size, fault_count: faults.size }),
+    "the tree doesn't fit its phrases and faults"
+
+pub Model is Json { is_saved = true }
 
 pub fn Model.likeliest_fault(self, counts: [Size]) -> Str {
   @faults[tree.follow(@root, counts).leaf.likeliest()]

@@ -1,10 +1,12 @@
 // Finds the split with the greatest Gini gain.
 pub module
 
+import json { Json }
 import ./examples { Example, Mix, Shape, mix_of }
 
 // A log goes to the low side if the phrase occurs in it at most `threshold` times.
 pub data Split { phrase: Size, threshold: Size }
+pub Split is Json
 
 pub fn Split.is_low(self, counts: [Size]) -> Bool { counts[@phrase] <= @threshold }
 

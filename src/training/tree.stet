@@ -1,12 +1,26 @@
 // Grows a decision tree, and follows a log down it.
 pub module
 
+import json { Json }
 import ./examples { Example, Mix, Shape, mix_of }
 import ./splits { LeafSize, Split, best_split }
 
 pub type Node = leaf(Leaf) | branch(Branch)
 pub data Leaf { mix: Mix }
 pub data Branch { split: Split, low: Node, high: Node }
+
+pub Node is Json { tag = :member("type") }
+
+// Returns whether the tree names only phrases and faults that exist, and has logs in every leaf.
+pub fn Node.fits(self, shape: Shape) -> Bool {
+  match self {
+    :leaf(leaf) =>
+      leaf.mix.size == shape.fault_count and 0 < leaf.mix.sum(logs => i128(logs)) <= 1 << 56
+    :branch(branch) => branch.split.phrase < shape.phrase_count
+      and branch.low.fits(shape)
+      and branch.high.fits(shape)
+  }
+}
 
 // `max_depth` is the most splits that a path may pass, so 0 gives a single leaf.
 pub fn grow(examples: [Example], shape: Shape, max_depth: Size, min_leaf: LeafSize) -> Node {

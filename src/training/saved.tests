@@ -1,0 +1,55 @@
+import ./model as models { LabelledLog }
+import ./plain { SmallLog }
+
+const sample = """
+  \{"phrases":["arc"],"faults":["door","ice"],"root":\{
+    "type":"branch","split":\{"phrase":0,"threshold":1},
+    "low":\{"type":"leaf","mix":[3,1]},"high":\{"type":"leaf","mix":[0,2]}}}
+  """
+
+test "a file in the saved format is read" {
+  expect decode(sample).likeliest_fault([1]) == "door"
+  expect decode(sample).likeliest_fault([2]) == "ice"
+}
+
+test "a tree that doesn't fit its names is refused" {
+  (original, damaged) = each(
+    (`"phrase":0`, `"phrase":1`),
+    (`"threshold":1`, `"threshold":-1`),
+    ("[3,1]", "[3]"),
+    ("[0,2]", "[0,2,1]"),
+    ("[0,2]", "[0,0]"),
+    ("[0,2]", "[{1 << 56},{1 << 56}]"),
+  )
+  expect decode(sample.replace(original, damaged)) fails json.Error { .. }
+}
+
+test "a damaged file is refused, or else can be used" (position: u8, byte: u8) {
+  var contents = copy sample.bytes
+  contents[Int(position) % contents.size] = byte
+  loaded = decode(contents) catch _ { return }
+  expect loaded.faults.has(loaded.likeliest_fault(List.filled(loaded.phrases.size, each(0, 9))))
+}
+
+test "a trained model reads back the same" (logs: List<SmallLog>, names: [Text; 4]) {
+  if logs.is_empty() { return }
+
+  labelled = logs.map(((counts, fault)) => LabelledLog {
+    counts: Frozen.of([counts[0], counts[1], counts[2]]),
+    fault: names[fault],
+  })
+
+  trained = models.train(["a", "b", "\"c\""], labelled, 9, 1)
+  expect decode(encode(trained)) == trained
+}
+
+// The faults alternate, so each split takes off a single log.
+fn chain(depth: Size) -> Model {
+  logs = List.filled_by(depth + 1, at => LabelledLog { counts: Frozen.of([at]), fault: "{at % 2}" })
+  models.train(["arc"], logs, depth, 1)
+}
+
+test "a deep tree is saved only if it can be read back" {
+  expect decode(encode(chain(127))) == chain(127)
+  expect encode(chain(128)) fails TooDeep {}
+}
