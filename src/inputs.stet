@@ -1,8 +1,10 @@
 // Reads the files that the commands are given, and words what's wrong with them.
 import io
-import logs/phrases { Counter, Phrase }
+import json
+import logs/phrases { Counter }
 import logs/trip
-import training/model { LabelledLog }
+import training/model { LabelledLog, Model }
+import training/saved
 
 // Why a command can't go on, with a line for each reason.
 pub data Refusal { reasons: List<Text> }
@@ -13,10 +15,16 @@ fn read_text(path: Path) -> Text {
   io.read_text(path) catch e { fail refusal(e.unquoted()) }
 }
 
-pub fn read_phrases(path: Path) -> List<Phrase> { phrases.parse(read_text(path)) }
+pub fn read_phrases(path: Path) -> List<Text> { phrases.parse(read_text(path)) }
 
-pub fn counter_for(listed: [Phrase], source: Path) -> Counter {
+pub fn counter_for(listed: [Text], source: Path) -> Counter {
   Counter(listed) catch e { fail refusal("{source.text()}: {e.message()}") }
+}
+
+pub fn read_model(path: Path) -> Model {
+  saved.decode(read_text(path)) catch json.Error(e) {
+    fail refusal("{path.text()}: this isn't a saved tree: {e}")
+  }
 }
 
 pub data CountedLog { counts: List<Size>, fault: Text? }

@@ -2,17 +2,22 @@
 import cli
 import io
 import system
+import report/evidence
 import report/rules
 import report/scores
 import training/model { Model }
 import training/saved
 import training/scoring { Division, Percent }
 import training/splits { LeafSize }
-import ./inputs { refusal }
+import training/tree
+import ./inputs { Refusal, refusal }
 
 // Learns which events in a trip's log point to which fault.
 type Command =
   | train(logs: cli.File, Train)  // grow a tree from a folder of labelled logs, and print its rules
+  | predict(tree: cli.File, logs: Logs)  // give each log's likely fault, and the evidence for it
+
+type Logs = List<cli.File> where it.size > 0
 
 data Train {
   phrases: cli.File,        // the phrases to count, one on each line
@@ -69,9 +74,27 @@ fn train(folder: Path, options: Train) {
   print("Trained on {sizes}.\n\n{rules.text(trained)}\n{scores.text(score)}")
 }
 
+// A log that can't be read doesn't keep the others from getting their answers.
+fn predict(tree_file: Path, logs: [cli.File]) {
+  trained = inputs.read_model(tree_file)
+  counter = inputs.counter_for(trained.phrases, tree_file)
+  var reasons = List<Text>()
+  for file in logs {
+    log = inputs.read_log(file.path(), counter) catch e {
+      reasons.append(e.reasons)
+      continue
+    }
+
+    print(evidence.text(file.text(), trained, tree.follow(trained.root, log.counts)))
+  }
+
+  if not reasons.is_empty() { fail Refusal { reasons } }
+}
+
 fn run(command: Command) {
   match command {
     :train(logs, options) => train(logs.path(), options)
+    :predict(tree_file, logs) => predict(tree_file.path(), logs)
   }
 }
 

@@ -150,6 +150,49 @@ test "two runs that save to one file act as if one ran after the other" with sce
   )
 }
 
+fn with_saved_tree(scene: fn()) {
+  with_depot(() => {
+    expect run_command("{train_all} --save tree").exit_code == 0
+    write_file("stormy", "07:00 pantograph arc\n".repeat(4))
+    scene()
+  })
+}
+
+const stormy_answer = """
+  stormy: iced wire
+      "pantograph arc" occurs 4 times (> 1)
+      the leaf holds 2 logs: 2 iced wire
+
+  """
+
+test "predict gives each log's fault and evidence, and ignores a label" with scenarios {
+  with_saved_tree(() => {
+    expect run_command("predict tree stormy logs/older/5") == CommandResult {
+      stdout: stormy_answer + """
+        logs/older/5: door jam
+            "pantograph arc" occurs 1 time (<= 1)
+            the leaf holds 3 logs: 2 door jam, 1 worn strip
+
+        """,
+    }
+  })
+}
+
+test "predict goes on past a bad log, and then exits with 1" with scenarios {
+  with_saved_tree(() => {
+    expect run_command("predict tree x stormy")
+      == CommandResult { ..refused("x: no such file or folder"), stdout: stormy_answer }
+  })
+}
+
+test "predict refuses a damaged tree" with scenarios {
+  with_saved_tree(() => {
+    write_file("damaged", (read_file("tree") else "").replace(`"phrase":0`, `"phrase":2`))
+    expect run_command("predict damaged stormy")
+      == refused("damaged: this isn't a saved tree: the tree doesn't fit its phrases and faults")
+  })
+}
+
 test "an option that's out of range exits with 2" with scenarios {
   option = each("--min-leaf 0", "--max-depth -1", "--hold-back 100")
   with_depot(() => {

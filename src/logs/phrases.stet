@@ -3,21 +3,20 @@ pub module
 
 import extra/multi_search
 
-pub type Problem = no_phrases | repeated(Text) | too_large
+pub type Problem = no_phrases | blank | repeated(Text) | too_large
 
 pub fn Problem.message(self) -> Text {
   match self {
     :no_phrases => "no phrases are listed"
+    :blank => "a phrase is blank"
     :repeated(phrase) => "\"{phrase}\" is listed twice"
     :too_large => "the phrases are too long to search for"
   }
 }
 
-pub type Phrase = Text where not it.is_empty(), "can't be blank"
-
 // There's a phrase on each line. Their order is kept, since it breaks ties between splits.
-pub fn parse(text: Str) -> List<Phrase> {
-  var phrases = List<Phrase>()
+pub fn parse(text: Str) -> List<Text> {
+  var phrases = List<Text>()
   for padded in text.trim_prefix("\u{feff}").lines() {
     line = padded.trim()
     if not line.is_empty() { phrases.push(line) }
@@ -28,11 +27,12 @@ pub fn parse(text: Str) -> List<Phrase> {
 
 pub type Counter { searcher: multi_search.Searcher }
 
-pub fn Counter.new(phrases: [Phrase]) -> Counter fails Problem {
+pub fn Counter.new(phrases: [Text]) -> Counter fails Problem {
   if phrases.is_empty() { fail Problem.no_phrases }
 
   var seen = Set<Text>()
   for phrase in phrases {
+    if phrase.is_empty() { fail Problem.blank }
     if seen.has(phrase) { fail Problem.repeated(phrase) }
     seen.add(phrase)
   }

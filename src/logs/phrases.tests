@@ -2,8 +2,9 @@ test "phrases keep their order, and blank lines are skipped" {
   expect parse("\u{feff}door timeout\r\n\n  arc \n") == ["door timeout", "arc"]
 }
 
-test "an empty list and a repeated phrase are refused" {
+test "an empty list, a blank phrase and a repeated phrase are refused" {
   expect Counter(parse("\n")) fails Problem.no_phrases
+  expect Counter(["arc", ""]) fails Problem.blank
   expect Counter(parse("arc\ndoor\narc")) fails Problem.repeated("arc")
 }
 
@@ -38,7 +39,7 @@ fn places(phrase: Str, event: Str) -> Int {
   total
 }
 
-fn expect_counts_of_places(phrases: [Phrase], events: [Text]) {
+fn expect_counts_of_places(phrases: [Text], events: [Text]) {
   counts = Counter(phrases).count(events.map(event => event[..]))
   expect counts.size == phrases.size
   for index, phrase in phrases {
@@ -50,7 +51,7 @@ test "a count is the number of places where the phrase starts" (
   words: List<List<Letter>>,
   events: List<List<Letter>>,
 ) {
-  var phrases: List<Phrase> = ["aa"]
+  var phrases: List<Text> = ["aa"]
   for word in words {
     if not word.is_empty() { phrases.push_unique(spell(word.first_items(4))) }
   }
@@ -60,6 +61,6 @@ test "a count is the number of places where the phrase starts" (
 
 // The searcher works differently when it has more than 64 phrases, and on a long text.
 test "hundreds of phrases are counted in a long event" {
-  phrases: List<Phrase> = List.filled_by(300, n => n.to_radix(2, 1))
+  phrases: List<Text> = List.filled_by(300, n => n.to_radix(2, 1))
   expect_counts_of_places(phrases, [phrases.join("")])
 }
