@@ -23,6 +23,11 @@ pub fn Model.likeliest_fault(self, counts: [Size]) -> Str {
 pub data TooFewLogs {}
 
 fn examples_of(logs: [LabelledLog], faults: [Text]) -> List<Example> {
+  claim result.size == logs.size
+  claim every i, log in logs {
+    result[i].counts == log.counts and faults.get(result[i].fault) == log.fault
+  }
+
   logs.map(log => Example {
     counts: log.counts,
     fault: faults.find(log.fault) else panic("every log's fault is listed"),
@@ -31,6 +36,25 @@ fn examples_of(logs: [LabelledLog], faults: [Text]) -> List<Example> {
 
 pub fn train(phrases: [Text], logs: [LabelledLog], max_depth: Size, min_leaf: LeafSize) -> Model
     fails TooFewLogs {
+  claim fails == (logs.size < min_leaf)
+  claim if succeeds {
+    result.phrases == phrases and tree.logs_held(result.root) == logs.size
+  }
+
+  claim if succeeds {
+    tree.depth(result.root) <= max_depth and tree.smallest_leaf(result.root) >= min_leaf
+  }
+
+  claim if succeeds {
+    tree.is_grown_from(
+      result.root,
+      examples_of(logs, result.faults),
+      Shape { phrase_count: phrases.size, fault_count: result.faults.size },
+      max_depth,
+      min_leaf,
+    )
+  }
+
   if logs.size < min_leaf { fail TooFewLogs {} }
 
   faults = Set.of(logs.map(log => log.fault)).keys().sorted()

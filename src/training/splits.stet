@@ -29,6 +29,11 @@ pub spec fn high_side(logs: [Example], split: Split) -> [Example] {
   logs.filter(log => count_in(log.counts.value, split.phrase) > split.threshold)
 }
 
+pub proof fn sides_hold_the_logs(logs: [Example], split: Split) {
+  claim is_permutation(low_side(logs, split) + high_side(logs, split), logs)
+  claim low_side(logs, split).size + high_side(logs, split).size == logs.size
+}
+
 pub spec fn is_allowed(logs: [Example], split: Split, shape: Shape, min_leaf: LeafSize) -> Bool {
   split.phrase < shape.phrase_count
     and low_side(logs, split).size >= min_leaf

@@ -2,8 +2,8 @@
 pub module
 
 import json { Json }
-import ./examples { Example, Mix, Shape, mix_of }
-import ./splits { LeafSize, Split, best_split }
+import ./examples { Example, Mix, Shape, is_mix_of, mix_of }
+import ./splits { LeafSize, Split, best_split, count_in, high_side, is_best, low_side }
 
 pub type Node = leaf(Leaf) | branch(Branch)
 pub data Leaf { mix: Mix }
@@ -22,13 +22,58 @@ pub fn Node.fits(self, shape: Shape) -> Bool {
   }
 }
 
+pub spec fn depth(node: Node) -> Int {
+  match node {
+    :leaf(_) => 0
+    :branch(branch) => 1 + max(depth(branch.low), depth(branch.high))
+  }
+}
+
+pub spec fn smallest_leaf(node: Node) -> Int {
+  match node {
+    :leaf(leaf) => leaf.mix.sum()
+    :branch(branch) => min(smallest_leaf(branch.low), smallest_leaf(branch.high))
+  }
+}
+
+pub spec fn logs_held(node: Node) -> Int {
+  match node {
+    :leaf(leaf) => leaf.mix.sum()
+    :branch(branch) => logs_held(branch.low) + logs_held(branch.high)
+  }
+}
+
+// Each split is the best for the logs that reach it, each leaf has the mix of those that reach it,
+// and the tree stops only where it has to.
+pub spec fn is_grown_from(
+  node: Node,
+  logs: [Example],
+  shape: Shape,
+  max_depth: Int,
+  min_leaf: LeafSize,
+) -> Bool {
+  match node {
+    :leaf(leaf) => is_mix_of(leaf.mix, logs, shape.fault_count)
+      and (max_depth == 0 or is_best(logs, none, shape, min_leaf))
+    :branch(branch) => is_best(logs, branch.split, shape, min_leaf)
+      and is_grown_from(branch.low, low_side(logs, branch.split), shape, max_depth - 1, min_leaf)
+      and is_grown_from(branch.high, high_side(logs, branch.split), shape, max_depth - 1, min_leaf)
+  }
+}
+
 // `max_depth` is the most splits that a path may pass, so 0 gives a single leaf.
 pub fn grow(examples: [Example], shape: Shape, max_depth: Size, min_leaf: LeafSize) -> Node {
   require examples.size >= min_leaf
+  claim is_grown_from(result, examples, shape, max_depth, min_leaf)
+  claim depth(result) <= max_depth
+  claim smallest_leaf(result) >= min_leaf
+  claim logs_held(result) == examples.size
 
   if max_depth > 0 and best_split(examples, shape, min_leaf) is some(split) {
     low = examples.filter(example => split.is_low(example.counts.value))
     high = examples.filter(example => not split.is_low(example.counts.value))
+    prove low == low_side(examples, split) and high == high_side(examples, split)
+    proof splits.sides_hold_the_logs(examples, split)
     return :branch(Branch {
       split,
       low: grow(low, shape, max_depth - 1, min_leaf),
@@ -41,6 +86,9 @@ pub fn grow(examples: [Example], shape: Shape, max_depth: Size, min_leaf: LeafSi
 
 // Returns the commonest fault. A tie goes to the first.
 pub fn Leaf.likeliest(self) -> Size {
+  claim result < @mix.size and every logs in @mix { logs <= @mix[result] }
+  claim every fault in 0..result { @mix[fault] < @mix[result] }
+
   @mix.find_max_by(logs => logs) else panic("a leaf holds at least one log")
 }
 
@@ -49,7 +97,56 @@ pub data Step { split: Split, count: Size, is_low: Bool }
 
 pub data Route { steps: List<Step>, leaf: Leaf }
 
+// The steps name each split from the root down to the leaf, and the side that was taken at it.
+pub spec fn leads_to(node: Node, steps: [Step], leaf: Leaf) -> Bool {
+  match node {
+    :leaf(reached) => steps.size == 0 and reached == leaf
+    :branch(branch) => steps.size > 0
+      and steps[0].split == branch.split
+      and if steps[0].is_low {
+        leads_to(branch.low, steps[1..], leaf)
+      } else {
+        leads_to(branch.high, steps[1..], leaf)
+      }
+  }
+}
+
+pub spec fn are_true_of(steps: [Step], counts: [Size]) -> Bool {
+  every step in steps {
+    step.count == count_in(counts, step.split.phrase)
+      and step.is_low == (step.count <= step.split.threshold)
+  }
+}
+
+// No log has a second route, so the leaf that `follow` finds is the only one that it reaches.
+pub proof fn route_is_unique(
+  node: Node,
+  counts: [Size],
+  a: [Step],
+  a_leaf: Leaf,
+  b: [Step],
+  b_leaf: Leaf,
+) {
+  require leads_to(node, a, a_leaf), are_true_of(a, counts)
+  require leads_to(node, b, b_leaf), are_true_of(b, counts)
+  claim a == b and a_leaf == b_leaf
+
+  if node is :branch(branch) {
+    prove a[0] == b[0]
+    if a[0].is_low {
+      route_is_unique(branch.low, counts, a[1..], a_leaf, b[1..], b_leaf)
+    } else {
+      route_is_unique(branch.high, counts, a[1..], a_leaf, b[1..], b_leaf)
+    }
+
+    prove a == [a[0]] + a[1..] and b == [b[0]] + b[1..]
+  }
+}
+
 pub fn follow(node: Node, counts: [Size]) -> Route {
+  claim leads_to(node, result.steps, result.leaf)
+  claim are_true_of(result.steps, counts)
+
   match node {
     :leaf(leaf) => Route { steps: [], leaf }
     :branch(branch) => {

@@ -316,11 +316,6 @@ spec fn is_leading(
   is_worthwhile(logs, split, shape, min_leaf) and exact(to_beat) == purity_for(logs, split, shape)
 }
 
-pub proof fn sides_hold_the_logs(logs: [Example], split: Split) {
-  claim is_permutation(low_side(logs, split) + high_side(logs, split), logs)
-  claim low_side(logs, split).size + high_side(logs, split).size == logs.size
-}
-
 proof fn gain_and_purity(logs: [Example], split: Split, shape: Shape, min_leaf: LeafSize) {
   require is_allowed(logs, split, shape, min_leaf)
   claim gain_of(logs, split, shape).denominator > 0
