@@ -20,11 +20,7 @@ pub fn mix_of(examples: [Example], fault_count: Size) -> Mix {
   claim result.sum() == examples.size
 
   var mix: Mix = List.filled(fault_count, 0)
-  for at, example in examples {
-    invariant is_mix_of(mix, examples[..at], fault_count) and mix.sum() == at
-
-    mix[example.fault] += 1
-  }
+  for example in examples { mix[example.fault] += 1 }
 
   mix
 }

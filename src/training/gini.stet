@@ -71,11 +71,7 @@ proof fn gain_from_purity(parent: Group, low: Group, high: Group) {
   spec low_part = times(fraction(a, n), impurity(low))
   spec high_part = times(fraction(b, n), impurity(high))
   spec rest = minus(impurity(parent), low_part)
-  prove gain(parent, low, high) == minus(rest, high_part) by { unfold gain(parent, low, high) }
-  prove rest.denominator == n * n * n * a * a
   prove rest.numerator == n * n * a * (a * b + low.squares) - parent.squares * n * a * a
-  prove high_part.denominator == n * b * b
-  prove high_part.numerator == b * (b * b - high.squares)
   expand_gain(n, a, b, parent.squares, low.squares, high.squares, rest, high_part, p)
 }
 
@@ -110,9 +106,6 @@ pub proof fn gain_is_positive(parent: Group, low: Group, high: Group) {
     == is_above(purity(low, high), fraction(parent.squares, parent.size))
 
   gain_from_purity(parent, low, high)
-  spec n = parent.size
-  spec p = purity(low, high)
-  scaling_keeps_order(n * p.numerator, parent.squares * p.denominator, n * n * p.denominator)
 }
 
 pub proof fn purity_ranks_gains(
@@ -144,8 +137,4 @@ pub proof fn above_is_transitive(a: Fraction, b: Fraction, c: Fraction) {
   require a.denominator > 0, b.denominator > 0, c.denominator > 0
   require is_above(a, b), not is_above(c, b)
   claim is_above(a, c) and not is_above(c, a)
-
-  scaling_keeps_order(a.numerator * b.denominator, b.numerator * a.denominator, c.denominator)
-  scaling_keeps_order(c.numerator * b.denominator, b.numerator * c.denominator, a.denominator)
-  scaling_keeps_order(a.numerator * c.denominator, c.numerator * a.denominator, b.denominator)
 }

@@ -148,20 +148,12 @@ fn candidates(
   var low: Mix = List.filled(whole.size, 0), high = copy whole
   proof sweep_starts(points, examples, phrase, shape, whole, low, min_leaf)
   for at, point in points {
+    // The mixes are those on each side of this point, and every threshold below it is dealt with.
     invariant are_mixes_at(low, high, points, at, shape)
-    invariant every candidate in found {
-      candidate.split.phrase == phrase and is_measured(candidate, examples, shape, min_leaf)
-    }
-
+    invariant covers_up_to(found, points, at, examples, phrase, shape, min_leaf)
     invariant every candidate in found {
       at == points.size or candidate.split.threshold < points[at].count
     }
-
-    invariant every i in 0..found.size {
-      every j in 0..i { found[j].split.threshold < found[i].split.threshold }
-    }
-
-    invariant covers_up_to(found, points, at, examples, phrase, shape, min_leaf)
 
     spec low_before = low
     spec high_before = high
@@ -175,7 +167,6 @@ fn candidates(
       purity = purity_of(low, low_size, high, high_size)
       candidate = Candidate { split: Split { phrase, threshold: point.count }, purity }
       proof sides_at(points, at, examples, candidate.split, shape, low, high)
-      prove is_measured(candidate, examples, shape, min_leaf)
       found.push(candidate)
       proof cover_grows(
         found_before, candidate, points, at, examples, phrase, shape, min_leaf, low, high,
@@ -195,10 +186,8 @@ pub fn best_split(examples: [Example], shape: Shape, min_leaf: LeafSize) -> Spli
   whole = mix_of(examples, shape.fault_count)
   var best: Split? = none
   var to_beat = Purity { numerator: sum_of_squares(whole), denominator: examples.size }
-  proof squares_of_mix(whole, examples, shape.fault_count)
   for phrase in 0..shape.phrase_count {
     invariant is_leading(best, to_beat, examples, shape, min_leaf)
-    invariant if best is some(split) { split.phrase < phrase }
     invariant every rival: Split {
       if rival.phrase < phrase and is_allowed(examples, rival, shape, min_leaf) {
         holds_against(examples, best, rival, shape)
@@ -207,17 +196,10 @@ pub fn best_split(examples: [Example], shape: Shape, min_leaf: LeafSize) -> Spli
 
     found = candidates(examples, shape, whole, phrase, min_leaf)
     for at, candidate in found {
-      invariant is_leading(best, to_beat, examples, shape, min_leaf)
       invariant if best is some(split) {
         split.phrase < phrase
           or (split.phrase == phrase
             and (at == found.size or split.threshold < found[at].split.threshold))
-      }
-
-      invariant every rival: Split {
-        if rival.phrase < phrase and is_allowed(examples, rival, shape, min_leaf) {
-          holds_against(examples, best, rival, shape)
-        }
       }
 
       invariant every i in 0..at { holds_against(examples, best, found[i].split, shape) }

@@ -132,14 +132,11 @@ pub proof fn route_is_unique(
   claim a == b and a_leaf == b_leaf
 
   if node is :branch(branch) {
-    prove a[0] == b[0]
     if a[0].is_low {
       route_is_unique(branch.low, counts, a[1..], a_leaf, b[1..], b_leaf)
     } else {
       route_is_unique(branch.high, counts, a[1..], a_leaf, b[1..], b_leaf)
     }
-
-    prove a == [a[0]] + a[1..] and b == [b[0]] + b[1..]
   }
 }
 

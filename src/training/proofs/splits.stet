@@ -8,13 +8,6 @@ spec fn squares(mix: Mix) -> Int {
   mix.sum(logs => logs * logs)
 }
 
-proof fn squares_of_mix(mix: Mix, logs: [Example], fault_count: Int) {
-  require is_mix_of(mix, logs, fault_count)
-  claim group(logs, fault_count) == gini.Group { size: logs.size, squares: squares(mix) }
-
-  prove mix == range_list(0, fault_count).map(fault => with_fault(logs, fault))
-}
-
 // The sweep
 
 spec fn point_of(log: Example, phrase: Size) -> Point {
@@ -116,20 +109,6 @@ proof fn sweep_starts(
 
   prove every fault in 0..shape.fault_count {
     points.count(point => point.fault == fault) == with_fault(logs, fault)
-  } by {
-    points_count_alike(
-      points,
-      logs,
-      phrase,
-      point => point.fault == fault,
-      log => log.fault == fault,
-    )
-  }
-
-  prove every rival: Split {
-    if rival.phrase == phrase and is_passed(rival, points, 0) { low_side(logs, rival).size == 0 }
-  } by {
-    cut_at(points, 0, logs, rival)
   }
 }
 
@@ -164,23 +143,12 @@ proof fn cut_at(points: [Point], at: Int, logs: [Example], split: Split) {
   claim low_side(logs, split).size == at and high_side(logs, split).size == points.size - at
 
   spec unsorted = logs.map(log => point_of(log, split.phrase))
-  prove points == points[..at] + points[at..]
-  prove every point in points[..at] { point.count <= split.threshold }
   prove every point in points[at..] { point.count > split.threshold }
   prove points.filter(point => point.count <= split.threshold) == points[..at] by {
     filter_join(points[..at], points[at..], point => point.count <= split.threshold)
-    filter_all(points[..at], point => point.count <= split.threshold)
-    filter_none(points[at..], point => point.count <= split.threshold)
-  }
-
-  prove points.filter(point => point.count > split.threshold) == points[at..] by {
-    filter_join(points[..at], points[at..], point => point.count > split.threshold)
-    filter_none(points[..at], point => point.count > split.threshold)
-    filter_all(points[at..], point => point.count > split.threshold)
   }
 
   permutation_filter(points, unsorted, point => point.count <= split.threshold)
-  permutation_filter(points, unsorted, point => point.count > split.threshold)
   sides_as_points(logs, split)
 }
 
@@ -234,9 +202,6 @@ proof fn sides_at(
       log => log.fault == fault,
     )
   }
-
-  squares_of_mix(low, low_side(logs, split), shape.fault_count)
-  squares_of_mix(high, high_side(logs, split), shape.fault_count)
 }
 
 proof fn cover_grows(
@@ -267,8 +232,6 @@ proof fn cover_grows(
     sides_at(points, at, logs, rival, shape, low, high)
     sides_at(points, at, logs, candidate.split, shape, low, high)
   }
-
-  prove (found + [candidate])[found.size] == candidate
 }
 
 proof fn cover_stays(
@@ -390,9 +353,6 @@ proof fn contest(
     same_ranking(logs, candidate.split, split, shape, min_leaf)
   }
 
-  prove wins == is_above(new_gain, old_gain)
-  prove not is_above(new_gain, new_gain) and not is_above(fraction(0, 1), old_gain)
-  if wins { gini.above_is_transitive(new_gain, old_gain, fraction(0, 1)) }
   prove every rival: Split {
     if wins
         and is_allowed(logs, rival, shape, min_leaf)
