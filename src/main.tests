@@ -84,6 +84,8 @@ test "held-back logs are scored, and aren't trained on" with scenarios {
     report = run_command("train unique --phrases phrases --min-leaf 1 --max-depth 9").stdout
     expect report.starts_with("Trained on 8 logs, with 2 held back.\n")
     expect report.contains("\nScore on the held-back logs: 0 of 2 right (0%)\n")
+    expect report
+      != run_command("train unique --phrases phrases --min-leaf 1 --max-depth 9 --seed 2").stdout
     for number in 0..10 {
       expect report.contains("-> f{number} ") != report.contains("f{number}: 0 of 1 right")
     }
