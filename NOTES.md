@@ -13,3 +13,16 @@
 4. No path is longer than the depth limit, and no leaf holds fewer logs than the minimum.
 5. A log is either trained on or held back for the score, never both and never neither.
 6. A saved tree gives the same answers as the tree that was trained, and every step of the evidence that it gives is true of the log.
+
+## Other rules
+- A threshold is a whole number, and the lowest that divides the training logs that way. So if they have counts of 2 and 9, the rule is `<= 2`, and a new log with 3 goes to the high side.
+- If faults tie in a leaf, the likely one is the first by name, in byte order. Fault names that differ only in capitals are different faults.
+- A phrase never spans two events. Blank lines, and spaces around a phrase, an event or a fault, are ignored. A phrase that's listed twice is refused.
+- A timestamp is `HH:MM`, with optional seconds, fraction and attached zone, and optionally after a `YYYY-MM-DD` date and a `T` or a space. Its value and the order of the events don't matter.
+- Training reads every file in and below the folder, except under names that begin with a dot. A link that leads out of the folder is refused.
+- If any training log is malformed, has no fault or has two different faults, each such log is named and nothing is trained.
+- Training is refused if fewer logs than the minimum leaf size are left after holding back.
+- The held-back logs are drawn at random from all the logs, not from each fault in turn. One whose fault was never trained on counts as wrong. Percentages are rounded down, and the saved tree is the one that was scored.
+- `--save` replaces an existing file, but refuses the phrases file and anything inside the logs folder. A tree of 128 levels or more can be printed, but not saved.
+- `predict` ignores a log's label. It carries on past a bad log, names it at the end and exits with 1.
+- Gains are compared exactly for up to 2^26 training logs (67 million). Beyond that the program may stop on an overflow, but won't choose a wrong split.

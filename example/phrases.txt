@@ -1,0 +1,5 @@
+pantograph arc
+line voltage dip
+door sensor timeout
+sensor timeout
+door reopened
