@@ -195,6 +195,15 @@ test "predict refuses a damaged tree" with scenarios {
   })
 }
 
+test "predict refuses a tree whose faults would break a tie the wrong way" with scenarios {
+  with_saved_tree(() => {
+    write_file("tied", `{"phrases":["arc"],"faults":["z","a"],"root":{"type":"leaf","mix":[1,1]}}`)
+    expect run_command("predict tied stormy") == refused(
+      "tied: this isn't a saved tree: the faults have to be in order of name, with no repeats"
+    )
+  })
+}
+
 test "an option that's out of range exits with 2" with scenarios {
   option = each("--min-leaf 0", "--max-depth -1", "--hold-back 100")
   with_depot(() => {

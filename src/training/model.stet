@@ -8,10 +8,12 @@ import ./tree { Node }
 
 pub data LabelledLog { counts: Frozen<List<Size>>, fault: Text }
 
-// The faults are sorted, so that the order of the logs has no effect on the model.
+// A tie in a leaf goes to the fault that's listed first, so that has to be the first by name.
 pub data Model { phrases: List<Text>, faults: List<Text>, root: Node }
   where root.fits(Shape { phrase_count: phrases.size, fault_count: faults.size }),
-    "the tree doesn't fit its phrases and faults"
+    "the tree doesn't fit its phrases and faults",
+    every i in 1..faults.size { faults[i - 1] < faults[i] },
+    "the faults have to be in order of name, with no repeats"
 
 pub Model is Json { is_saved = true }
 
@@ -21,6 +23,15 @@ pub fn Model.likeliest_fault(self, counts: [Size]) -> Str {
 
 // Even a tree that's one leaf would hold fewer logs than the minimum.
 pub data TooFewLogs {}
+
+fn faults_of(logs: [LabelledLog]) -> List<Text> {
+  claim every i in 1..result.size { result[i - 1] < result[i] }
+  claim every fault: Text {
+    result.has(fault) == any log in logs { log.fault == fault }
+  }
+
+  Set.of(logs.map(log => log.fault)).keys().sorted()
+}
 
 fn examples_of(logs: [LabelledLog], faults: [Text]) -> List<Example> {
   claim result.size == logs.size
@@ -38,7 +49,9 @@ pub fn train(phrases: [Text], logs: [LabelledLog], max_depth: Size, min_leaf: Le
     fails TooFewLogs {
   claim fails == (logs.size < min_leaf)
   claim if succeeds {
-    result.phrases == phrases and tree.logs_held(result.root) == logs.size
+    result.phrases == phrases
+      and result.faults == faults_of(logs)
+      and tree.logs_held(result.root) == logs.size
   }
 
   claim if succeeds {
@@ -57,7 +70,7 @@ pub fn train(phrases: [Text], logs: [LabelledLog], max_depth: Size, min_leaf: Le
 
   if logs.size < min_leaf { fail TooFewLogs {} }
 
-  faults = Set.of(logs.map(log => log.fault)).keys().sorted()
+  faults = faults_of(logs)
   shape = Shape { phrase_count: phrases.size, fault_count: faults.size }
   Model { phrases, faults, root: tree.grow(examples_of(logs, faults), shape, max_depth, min_leaf) }
 }

@@ -24,6 +24,11 @@ test "a tree that doesn't fit its names is refused" {
   expect decode(sample.replace(original, damaged)) fails json.Error { .. }
 }
 
+test "faults that are out of order or repeated are refused" {
+  faults = each(`["z","a"]`, `["a","a"]`, `["a","Z"]`, `["é","z"]`)
+  expect decode(sample.replace(`["door","ice"]`, faults)) fails json.Error { .. }
+}
+
 test "a damaged file is refused, or else can be used" (position: u8, byte: u8) {
   var contents = copy sample.bytes
   contents[Int(position) % contents.size] = byte
