@@ -13,6 +13,11 @@ test "phrases that overlap one another are all counted" {
   expect counter.count(["door sensor timeout", "axle sensor timeout"]) == [1, 2, 1, 2, 0]
 }
 
+test "phrases that start at the same place are all counted, in any order" {
+  counter = Counter(parse("door sensor\nd\ndoor sensor timeout\ndoor\ndoors\noor"))
+  expect counter.count(["door sensor timeout", "door sensor time", "do"]) == [2, 3, 1, 2, 0, 2]
+}
+
 test "a phrase that overlaps itself is counted at each place" {
   expect Counter(parse("retry retry")).count(["retry retry retry retry"]) == [3]
 }
