@@ -30,13 +30,21 @@ fn cut_word(text: Str) -> (Str, Str) {
 fn is_date(word: Str) -> Bool { time.Date.parse(word) is not none }
 
 // Accepts Z, or an offset such as +01, +0100 or +01:00.
-fn is_zone(word: Str) -> Bool { time.parse("2000-01-01T00:00:00{word}") is not none }
+fn is_zone(word: Str) -> Bool {
+  word == "Z" or time.parse("2000-01-01T00:00:00{word}") is not none
+}
+
+// TimeOfDay has no leap seconds. They're tried last, since that makes a copy.
+fn is_clock(word: Str) -> Bool {
+  time.TimeOfDay.parse(word) is not none
+    or (word.contains(":59:60")
+      and time.TimeOfDay.parse(word.replace(":59:60", ":59:59")) is not none)
+}
 
 // The trainer only has to find where a timestamp ends, so the seconds and the zone may be left out.
 fn is_time(word: Str) -> Bool {
   end = word.find_in(zone_starts) else word.size
-  clock = word[..end].replace(":59:60", ":59:59")  // TimeOfDay has no leap seconds.
-  time.TimeOfDay.parse(clock) is not none and (end == word.size or is_zone(word[end..]))
+  is_clock(word[..end]) and (end == word.size or is_zone(word[end..]))
 }
 
 // Returns what follows the line's timestamp, or none if it doesn't begin with one.
