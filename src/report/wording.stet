@@ -8,9 +8,7 @@ internal fn safe(name: Str) -> Text { printf.replace_control_chars(name) }
 
 internal fn phrase_name(model: Model, phrase: Size) -> Text { "\"{safe(model.phrases[phrase])}\"" }
 
-internal fn likeliest_name(model: Model, leaf: Leaf) -> Text {
-  safe(model.faults[leaf.likeliest()])
-}
+internal fn likeliest_name(model: Model, leaf: Leaf) -> Text { safe(model.likeliest_in(leaf)) }
 
 // Lists the faults that the leaf holds, commonest first, as in "9 logs: 7 iced wire, 2 worn strip".
 internal fn mix_text(model: Model, leaf: Leaf) -> Text {

@@ -4,7 +4,7 @@ pub module
 import json { Json }
 import ./examples { Example, Shape }
 import ./splits { LeafSize }
-import ./tree { Node }
+import ./tree { Leaf, Node, leaf_for }
 
 pub data LabelledLog { counts: Frozen<List<Size>>, fault: Text }
 
@@ -17,8 +17,37 @@ pub data Model { phrases: List<Text>, faults: List<Text>, root: Node }
 
 pub Model is Json { is_saved = true }
 
+// No fault has more of the leaf's logs, and none that has as many comes before it by name.
+pub spec fn is_likeliest(fault: Str, faults: [Text], leaf: Leaf) -> Bool {
+  leaf.mix.size == faults.size and any at, name in faults {
+    name == fault and every other, rival in faults {
+      leaf.mix[other] < leaf.mix[at] or (leaf.mix[other] == leaf.mix[at] and name <= rival)
+    }
+  }
+}
+
+// The rules, the evidence and the score all take their answer from here.
+pub fn Model.likeliest_in(self, leaf: Leaf) -> Str {
+  require leaf.mix.size == @faults.size
+  claim is_likeliest(result, @faults, leaf)
+  claim every fault: Text {
+    if is_likeliest(fault, @faults, leaf) { fault == result }
+  }
+
+  @faults[leaf.likeliest()]
+}
+
+pub spec fn Model.predicts(self, counts: [Size], fault: Str) -> Bool {
+  is_likeliest(fault, @faults, leaf_for(@root, counts))
+}
+
 pub fn Model.likeliest_fault(self, counts: [Size]) -> Str {
-  @faults[tree.follow(@root, counts).leaf.likeliest()]
+  claim @predicts(counts, result)
+  claim every fault: Text {
+    if @predicts(counts, fault) { fault == result }
+  }
+
+  @likeliest_in(tree.follow(@root, counts).leaf)
 }
 
 // Even a tree that's one leaf would hold fewer logs than the minimum.
@@ -82,6 +111,15 @@ test "faults are numbered in sorted order, and too few logs are refused" {
     LabelledLog { counts: Frozen.of([0]), fault: "ice" },
   ]
   expect train(["arc"], logs, 1, 3)
-    == Model { phrases: ["arc"], faults: ["door", "ice"], root: :leaf(tree.Leaf { mix: [1, 2] }) }
+    == Model { phrases: ["arc"], faults: ["door", "ice"], root: :leaf(Leaf { mix: [1, 2] }) }
   expect train(["arc"], logs, 1, 4) fails TooFewLogs {}
+}
+
+test "a tie goes to the first fault in byte order, whatever the order of the logs" {
+  (first, second) =
+    each(("door", "ice"), ("Ice", "door"), ("Ice", "ice"), ("ice", "ice 2"), ("z", "é"))
+  var logs = [first, second].map(fault => LabelledLog { counts: Frozen.of([0]), fault })
+  if each(false, true) { logs.reverse() }
+
+  expect train(["arc"], logs, 1, 1).likeliest_fault([0]) == first
 }

@@ -140,7 +140,19 @@ pub proof fn route_is_unique(
   }
 }
 
+pub spec fn leaf_for(node: Node, counts: [Size]) -> Leaf {
+  match node {
+    :leaf(leaf) => leaf
+    :branch(branch) => if count_in(counts, branch.split.phrase) <= branch.split.threshold {
+      leaf_for(branch.low, counts)
+    } else {
+      leaf_for(branch.high, counts)
+    }
+  }
+}
+
 pub fn follow(node: Node, counts: [Size]) -> Route {
+  claim result.leaf == leaf_for(node, counts)
   claim leads_to(node, result.steps, result.leaf)
   claim are_true_of(result.steps, counts)
 
