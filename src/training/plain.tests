@@ -59,3 +59,19 @@ pub fn tree_text(logs: [Example], max_depth: Int, min_leaf: Int) -> Text {
 
   "{List.filled_by(4, fault => logs.count(log => log.fault == fault))}"
 }
+
+// Keeps the logs on the new log's side of each split, and returns their commonest fault.
+pub fn likeliest_fault(logs: [Example], max_depth: Int, new_log: Example) -> Int {
+  if max_depth > 0 and best_split(logs, 1) is some((phrase, threshold)) {
+    is_low = new_log.counts[phrase] <= threshold
+    side = logs.filter(log => (log.counts[phrase] <= threshold) == is_low)
+    return likeliest_fault(side, max_depth - 1, new_log)
+  }
+
+  var best = 0
+  for fault in 1..4 {
+    if logs.count(log => log.fault == fault) > logs.count(log => log.fault == best) { best = fault }
+  }
+
+  best
+}

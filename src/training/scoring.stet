@@ -23,14 +23,71 @@ pub fn divide(logs: [LabelledLog], percent: Percent, seed: u64) -> Division {
 // How the held-back logs that have one fault were judged.
 pub data FaultScore { fault: Text, right: Size, total: Size }
 
+spec fn right_among(logs: [LabelledLog], model: Model) -> Int {
+  logs.count(log => model.predicts(log.counts.value, log.fault))
+}
+
+spec fn is_row_of(row: FaultScore, model: Model, logs: [LabelledLog]) -> Bool {
+  row.total == logs.count(log => log.fault == row.fault)
+    and row.right == right_among(logs.filter(log => log.fault == row.fault), model)
+}
+
+fn count_right(model: Model, logs: [LabelledLog]) -> Size {
+  claim result == right_among(logs, model)
+
+  var right: Size = 0
+  for log in logs {
+    if model.likeliest_fault(log.counts.value) == log.fault { right += 1 }
+  }
+
+  right
+}
+
 // Returns a row for each fault that the logs have, in sorted order, even one that the model never
 // saw.
 pub fn score(model: Model, logs: [LabelledLog]) -> List<FaultScore> {
-  var rows = List<FaultScore>()
-  for fault, group in logs.group_by(log => log.fault) {
-    right = group.count(log => model.likeliest_fault(log.counts.value) == fault)
-    rows.push(FaultScore { fault, right, total: group.size })
+  claim every row in result { is_row_of(row, model, logs) }
+  claim every log in logs {
+    any row in result { row.fault == log.fault }
   }
 
+  claim every i in 1..result.size { result[i - 1].fault < result[i].fault }
+
+  // The overall score neither loses a log nor counts one twice.
+  claim result.sum(row => row.total) == logs.size
+  claim result.sum(row => row.right) == right_among(logs, model)
+
+  // A share is never over 100%, and never of no logs.
+  claim every row in result { row.right <= row.total and row.total > 0 }
+
+  groups = logs.group_by(log => log.fault)
+  spec entries = groups.entry_list()
+  prove every fault, group in groups { identical(group, logs.filter(log => log.fault == fault)) }
+  var rows = List<FaultScore>()
+  for fault, group in groups {
+    invariant rows.size <= entries.size
+    invariant every i, row in rows {
+      row.fault == entries[i].key
+        and row.total == entries[i].value.size
+        and row.right == right_among(entries[i].value, model)
+    }
+
+    rows.push(FaultScore { fault, right: count_right(model, group), total: group.size })
+  }
+
+  prove rows.size == entries.size
+  prove every row in rows { is_row_of(row, model, logs) }
+  prove rows.all_distinct(row => row.fault)
+  proof sum_by_groups(logs, log => log.fault, groups, _ => 1)
+  proof sum_by_groups(
+    logs,
+    log => log.fault,
+    groups,
+    log => Int(model.predicts(log.counts.value, log.fault)),
+  )
+  prove rows.sum(row => row.total) == entries.sum(entry => entry.value.size)
+  prove rows.sum(row => row.right) == entries.sum(entry => right_among(entry.value, model))
+  prove rows.sum(row => row.total) == logs.size
+  prove rows.sum(row => row.right) == right_among(logs, model)
   rows.sorted_by(row => row.fault[..])
 }

@@ -1,4 +1,5 @@
 import ./model as models
+import ./plain { SmallLog }
 
 fn log(count: Size, fault: Str) -> LabelledLog { LabelledLog { counts: Frozen.of([count]), fault } }
 
@@ -35,4 +36,32 @@ test "each fault is scored, and one that was never trained on is always wrong" {
     FaultScore { fault: "door", right: 1, total: 1 },
     FaultScore { fault: "ice", right: 2, total: 3 },
   ]
+}
+
+// These are in byte order.
+const fault_names: List<Text> = ["Ice", "door", "ice", "écrou"]
+
+fn labelled(logs: [SmallLog]) -> List<LabelledLog> {
+  logs.map(((counts, fault)) => LabelledLog {
+    counts: Frozen.of([counts[0], counts[1], counts[2]]),
+    fault: fault_names[fault],
+  })
+}
+
+test "the score is the one that the plain version gives" (logs: List<SmallLog>, max_depth: u8) {
+  if logs.is_empty() { return }
+
+  (training, held_back) = (logs[logs.size / 2..], logs[..logs.size / 2])
+  examples = plain.small_examples(training)
+  var expected = List<FaultScore>()
+  for fault, name in fault_names {
+    judged = plain.small_examples(held_back).filter(log => log.fault == fault)
+    right = judged.count(log => plain.likeliest_fault(examples, max_depth, log) == fault)
+    if not judged.is_empty() {
+      expected.push(FaultScore { fault: name, right, total: judged.size })
+    }
+  }
+
+  trained = models.train(["a", "b", "c"], labelled(training), max_depth, 1)
+  expect score(trained, labelled(held_back)) == expected
 }
