@@ -7,7 +7,7 @@ import training/model { LabelledLog, Model }
 import training/saved
 
 // Why a command can't go on, with a line for each reason.
-pub data Refusal { reasons: List<Text> }
+pub data Refusal { reasons: List<Text> } where reasons.size > 0
 
 pub fn refusal(reason: Str) -> Refusal { Refusal { reasons: [reason] } }
 
@@ -18,6 +18,8 @@ fn read_text(path: Path) -> Text {
 pub fn read_phrases(path: Path) -> List<Text> { phrases.parse(read_text(path)) }
 
 pub fn counter_for(listed: [Text], source: Path) -> Counter {
+  claim if succeeds { result.phrases() == listed }
+
   Counter(listed) catch e { fail refusal("{source.text()}: {e.message()}") }
 }
 
@@ -30,6 +32,14 @@ pub fn read_model(path: Path) -> Model {
 pub data CountedLog { counts: List<Size>, fault: Text? }
 
 pub fn read_log(path: Path, counter: Counter) -> CountedLog {
+  claim if succeeds {
+    any read_text(_) returned contents {
+      trip.parse(contents) returns parsed
+        and result.fault == parsed.fault
+        and phrases.are_counts_of(result.counts, counter.phrases(), parsed.events)
+    }
+  }
+
   text = read_text(path)
   log = trip.parse(text) catch e {
     fail refusal("{path.text()}:{e.number}: {e.mistake.message}")
@@ -39,6 +49,12 @@ pub fn read_log(path: Path, counter: Counter) -> CountedLog {
 }
 
 fn read_labelled_log(path: Path, counter: Counter) -> LabelledLog {
+  claim if succeeds {
+    any read_log(_, _) returned counted {
+      result.counts.value == counted.counts and counted.fault == result.fault
+    }
+  }
+
   log = read_log(path, counter)
   fault = log.fault else fail refusal("{path.text()}: there's no \"fault: NAME\" line")
   LabelledLog { counts: Frozen.of(log.counts), fault }
@@ -49,9 +65,17 @@ fn is_hidden(name: Str) -> Bool { name.split('/').any(part => part.starts_with("
 // Reads every log in and below the folder, in order of name. A bad log is never skipped, since that
 // would change the tree, but all the bad ones are reported together.
 pub fn read_labelled_logs(folder: Path, counter: Counter) -> List<LabelledLog> {
+  claim if succeeds {
+    read_labelled_log never failed and result.size == read_labelled_log.calls.size
+  }
+
   entries = io.walk(folder, below => not is_hidden(below)) catch e { fail refusal(e.unquoted()) }
   var logs = List<LabelledLog>(), reasons = List<Text>()
   for entry in entries {
+    invariant if reasons.is_empty() {
+      read_labelled_log never failed and logs.size == read_labelled_log.calls.size
+    }
+
     if entry.stat.kind is :folder or is_hidden(entry.name) { continue }
     logs.push(read_labelled_log(entry.path, counter)) catch e { reasons.append(e.reasons) }
   }

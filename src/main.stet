@@ -54,6 +54,48 @@ fn save(trained: Model, destination: Path) {
 }
 
 fn train(folder: Path, options: Train) {
+  // The logs that were read are divided once, as the options say.
+  claim before scoring.divide(logs, percent, seed) {
+    not scoring.divide called
+      and percent == options.hold_back
+      and seed == options.seed
+      and any inputs.read_labelled_logs(_, _) returned all_logs { logs == all_logs }
+  }
+
+  // The tree is grown from exactly the logs that weren't held back, within the options' limits.
+  claim before model.train(_, logs, max_depth, min_leaf) {
+    not model.train called
+      and max_depth == options.max_depth
+      and min_leaf == options.min_leaf
+      and any scoring.divide(_, _, _) returned division { logs == division.training }
+  }
+
+  // Its phrases are those that were counted, in the order of their file.
+  claim before model.train(phrases, _, _, _) {
+    (any inputs.read_phrases(_) returned listed { phrases == listed })
+      and every inputs.read_labelled_logs(_, counter) returned _ { phrases == counter.phrases() }
+  }
+
+  // It's scored on exactly the others, and is the tree that's saved and printed.
+  claim before scoring.score(scored, logs) {
+    (any scoring.divide(_, _, _) returned division { logs == division.held_back })
+      and any model.train(_, _, _, _) returned grown { scored == grown }
+  }
+
+  claim before save(kept, _) {
+    any model.train(_, _, _, _) returned grown { kept == grown }
+  }
+
+  claim before rules.text(shown) {
+    any model.train(_, _, _, _) returned grown { shown == grown }
+  }
+
+  claim before scores.text(rows) {
+    any scoring.score(_, _) returned score { rows == score }
+  }
+
+  claim if succeeds { rules.text called and scores.text called }
+
   if options.save is some(file) {
     check_destination(file.path(), folder, options.phrases.path())
   }
@@ -76,6 +118,15 @@ fn train(folder: Path, options: Train) {
 
 // A log that can't be read doesn't keep the others from getting their answers.
 fn predict(tree_file: Path, logs: [cli.File]) {
+  // Each answer is the saved tree's, for the log that was just read and the tree's own phrases.
+  claim before evidence.text(_, used, route) {
+    (any inputs.read_model(_) returned loaded { used == loaded })
+      and last inputs.read_log(_, log_counter) returned counted
+      and log_counter.phrases() == used.phrases
+      and tree.leads_to(used.root, route.steps, route.leaf)
+      and tree.are_true_of(route.steps, counted.counts)
+  }
+
   trained = inputs.read_model(tree_file)
   counter = inputs.counter_for(trained.phrases, tree_file)
   var reasons = List<Text>()
