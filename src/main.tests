@@ -92,6 +92,52 @@ test "held-back logs are scored, and aren't trained on" with scenarios {
   })
 }
 
+type Few = Int where 0 <= it <= 2
+data DrawnLog { arcs: Few, timeouts: Few, fault: Few }
+type DrawnLogs = List<DrawnLog> where 1 <= it.size <= 12
+
+fn write_log(path: Str, log: DrawnLog) {
+  events =
+    "06:00 pantograph arc\n".repeat(log.arcs) + "06:01 door sensor timeout\n".repeat(log.timeouts)
+  write_file(path, "{events}fault: f{log.fault}")
+}
+
+test "holding logs back is like training without them, and then predicting them" (
+  logs: DrawnLogs,
+  percent: Percent,
+  seed: u64,
+) with scenarios {
+  with_depot(() => {
+    options = "--phrases phrases --min-leaf 1 --seed {seed}"
+    for number, log in logs {
+      write_log("all/{number}", log)
+      write_file("twins/{number}", "fault: twin {number}")
+    }
+
+    // The same places are drawn in both folders, and here the score names each one.
+    draw = run_command("train twins {options} --hold-back {percent}").stdout
+    var held_back = List<Size>()
+    for number, log in logs {
+      if draw.contains("twin {number}: 0 of 1") {
+        held_back.push(number)
+      } else {
+        write_log("rest/{number}", log)
+      }
+    }
+
+    expect held_back.size == logs.size * percent / 100
+    report = run_command("train all {options} --hold-back {percent} --save scored").stdout
+    expect run_command("train rest {options} --hold-back 0 --save plain").exit_code == 0
+    expect read_file("scored") == read_file("plain")
+    if held_back.is_empty() { return }
+
+    answers =
+      run_command("predict plain {held_back.map(number => "all/{number}").join(" ")}").stdout
+    right = held_back.count(number => answers.contains("all/{number}: f{logs[number].fault}\n"))
+    expect report.contains("\nScore on the held-back logs: {right} of {held_back.size} right")
+  })
+}
+
 test "hidden files aren't logs" with scenarios {
   with_depot(() => {
     for name in [".DS_Store", ".git/HEAD", "older/.swap"] { write_file("logs/{name}", "junk") }

@@ -3,6 +3,7 @@
 slow version that's written from the spec in exact fractions. It runs in an empty folder."""
 import os
 import random
+import re
 import subprocess
 from collections import Counter
 from fractions import Fraction
@@ -55,35 +56,78 @@ def plural(count, noun):
     return f"{count:,} {noun}{'' if count == 1 else 's'}"
 
 
-def grow(logs, path, answers):
-    """Returns the rules, and puts what predict should print for each log in `answers`."""
+def grow(logs, path, leaves):
+    """Returns the rules, and adds each leaf's path, likely fault and mix to `leaves`."""
     indent = "    " * len(path)
     if len(path) < MAX_DEPTH and (split := best_split(logs)):
         phrase, threshold, low, high = split
         return (f'{indent}if "{PHRASES[phrase]}" <= {threshold}:\n'
-                + grow(low, path + [(phrase, "<=", threshold)], answers)
+                + grow(low, path + [(phrase, "<=", threshold)], leaves)
                 + f'{indent}else ("{PHRASES[phrase]}" > {threshold}):\n'
-                + grow(high, path + [(phrase, ">", threshold)], answers))
+                + grow(high, path + [(phrase, ">", threshold)], leaves))
 
     mix = sorted(Counter(log[2] for log in logs).items(), key=lambda pair: (-pair[1], pair[0]))
     holds = f"{plural(len(logs), 'log')}: " + ", ".join(f"{n:,} {fault}" for fault, n in mix)
-    for name, counts, _ in logs:
-        evidence = "".join(
-            f'    "{PHRASES[phrase]}" occurs {plural(counts[phrase], "time")} ({side} {limit})\n'
-            for phrase, side, limit in path)
-        answers[name] = f"{name}: {mix[0][0]}\n{evidence}    the leaf holds {holds}\n"
+    leaves.append((path, mix[0][0], holds))
     return f"{indent}-> {mix[0][0]} ({holds})\n"
+
+
+def leaf_for(counts, leaves):
+    [leaf] = [leaf for leaf in leaves
+              if all((counts[phrase] <= limit) == (side == "<=") for phrase, side, limit in leaf[0])]
+    return leaf
+
+
+def answer(log, leaves):
+    name, counts, _ = log
+    path, fault, holds = leaf_for(counts, leaves)
+    evidence = "".join(
+        f'    "{PHRASES[phrase]}" occurs {plural(counts[phrase], "time")} ({side} {limit})\n'
+        for phrase, side, limit in path)
+    return f"{name}: {fault}\n{evidence}    the leaf holds {holds}\n"
+
+
+def share(logs, leaves):
+    right = sum(leaf_for(counts, leaves)[1] == fault for _, counts, fault in logs)
+    return f"{right:,} of {len(logs):,} right ({right * 100 // len(logs)}%)\n"
+
+
+def score(logs, leaves):
+    if not logs:
+        return "No logs were held back, so there's no score.\n"
+    return f"Score on the held-back logs: {share(logs, leaves)}" + "".join(
+        f"    {fault}: {share([log for log in logs if log[2] == fault], leaves)}"
+        for fault in sorted({log[2] for log in logs}))
 
 
 def run(*arguments):
     return subprocess.check_output([os.environ["PROGRAM"], *arguments], text=True)
 
 
-logs, answers = write_logs(), {}
+def held_back_names(options):
+    """The draw doesn't depend on what's in the logs. So it's the same in a folder of the same names
+    where each log has a fault of its own, and there the score lists the logs that were drawn."""
+    report = run("train", "twins", "--phrases", "phrases", "--max-depth", "0", *options)
+    return set(re.findall(r"^    (logs/\d+): 0 of 1 right", report, re.MULTILINE))
+
+
+logs = write_logs()
 Path("phrases").write_text("\n".join(PHRASES))
-rules = grow(logs, [], answers)
-report = run("train", "logs", "--phrases", "phrases", "--hold-back", "0", "--save", "tree",
-             "--max-depth", str(MAX_DEPTH), "--min-leaf", str(MIN_LEAF))
-assert report == (f"Trained on {LOG_COUNT:,} logs, with 0 held back.\n\n{rules}\n"
-                  "No logs were held back, so there's no score.\n"), f"{report}\nexpected:\n{rules}"
-assert run("predict", "tree", *answers) == "".join(answers.values()), "the predictions differ"
+Path("twins").mkdir()
+for name, _, _ in logs:
+    Path("twins", Path(name).name).write_text(f"fault: {name}\n")
+
+for percent, seed in [(0, 1), (20, 1), (55, 7), (99, 2)]:
+    options = ["--hold-back", str(percent), "--seed", str(seed)]
+    drawn, leaves = held_back_names(options), []
+    training = [log for log in logs if log[0] not in drawn]
+    held_back = [log for log in logs if log[0] in drawn]
+    assert len(held_back) == LOG_COUNT * percent // 100, options
+
+    expected = (f"Trained on {len(training):,} logs, with {len(held_back):,} held back.\n\n"
+                f"{grow(training, [], leaves)}\n{score(held_back, leaves)}")
+    report = run("train", "logs", "--phrases", "phrases", "--save", "tree", *options,
+                 "--max-depth", str(MAX_DEPTH), "--min-leaf", str(MIN_LEAF))
+    assert report == expected, f"{options}:\n{report}\nexpected:\n{expected}"
+    answers = run("predict", "tree", *(name for name, _, _ in logs))
+    assert answers == "".join(answer(log, leaves) for log in logs), f"{options}: predictions differ"
