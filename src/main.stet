@@ -1,5 +1,6 @@
 // The command line. Log parsing, tree training and report printing each have a folder.
 import cli
+import file_details
 import io
 import system
 import report/evidence
@@ -36,7 +37,11 @@ fn print(text: Str) {
 }
 
 fn check_destination(destination: Path, folder: Path, phrases: Path) {
-  is_input = (io.is_same_file(destination, phrases) or io.is_within(destination, folder)) catch e {
+  is_input = {
+    // A save follows a link even if its target is missing, and `is_within` doesn't.
+    target = file_details.resolve_link(destination)
+    io.is_same_file(target, phrases) or io.is_within(target, folder)
+  } catch e {
     fail refusal(e.unquoted())
   }
 

@@ -25,6 +25,28 @@ printf '06:00 door sensor timeout\nfault: door jam\n' > logs/2
 expect_exit 0 "$PROGRAM" train logs --phrases phrases --min-leaf 1
 expect_text out 'if "pantograph arc" <= 0:'
 
+# --save can't reach an input through links, even if the file that they name doesn't exist yet.
+mkdir links
+ln -s ../phrases links/phrases
+ln -s ../logs/1 links/log
+ln -s ../logs links/folder
+ln -s ../logs/new links/dangling
+ln -s dangling links/chain
+for destination in phrases log folder/new dangling chain; do
+  expect_exit 1 "$PROGRAM" train logs --phrases phrases --save "links/$destination"
+  expect_text err "--save can't name"
+done
+test ! -e logs/new
+
+ln -s ../tree links/tree
+expect_exit 0 "$PROGRAM" train logs --phrases phrases --save links/tree
+expect_text tree '"faults"'
+
+printf 'fault: elsewhere\n' > outside
+ln -s ../outside logs/3
+expect_exit 1 "$PROGRAM" train logs --phrases phrases
+expect_text err 'logs/3: access is denied'
+
 expect_exit 1 "$PROGRAM" train missing --phrases phrases
 expect_text err 'no such file or folder'
 
