@@ -31,17 +31,17 @@ pub fn read_model(path: Path) -> Model {
 
 pub data CountedLog { counts: List<Size>, fault: Text? }
 
-pub fn read_log(path: Path, counter: Counter) -> CountedLog {
+pub fn read_log(path: Path, counter: Counter, labels: trip.Labels) -> CountedLog {
   claim if succeeds {
     any read_text(_) returned contents {
-      trip.parse(contents) returns parsed
+      trip.parse(contents, labels) returns parsed
         and result.fault == parsed.fault
         and phrases.are_counts_of(result.counts, counter.phrases(), parsed.events)
     }
   }
 
   text = read_text(path)
-  log = trip.parse(text) catch e {
+  log = trip.parse(text, labels) catch e {
     fail refusal("{path.text()}:{e.number}: {e.mistake.message}")
   }
 
@@ -50,12 +50,12 @@ pub fn read_log(path: Path, counter: Counter) -> CountedLog {
 
 fn read_labelled_log(path: Path, counter: Counter) -> LabelledLog {
   claim if succeeds {
-    any read_log(_, _) returned counted {
+    any read_log(_, _, _) returned counted {
       result.counts.value == counted.counts and counted.fault == result.fault
     }
   }
 
-  log = read_log(path, counter)
+  log = read_log(path, counter, :checked)
   fault = log.fault else fail refusal("{path.text()}: there's no \"fault: NAME\" line")
   LabelledLog { counts: Frozen.of(log.counts), fault }
 }

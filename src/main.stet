@@ -126,7 +126,7 @@ fn predict(tree_file: Path, logs: [cli.File]) {
   // Each answer is the saved tree's, for the log that was just read and the tree's own phrases.
   claim before evidence.text(_, used, route) {
     (any inputs.read_model(_) returned loaded { used == loaded })
-      and last inputs.read_log(_, log_counter) returned counted
+      and last inputs.read_log(_, log_counter, _) returned counted
       and log_counter.phrases() == used.phrases
       and tree.leads_to(used.root, route.steps, route.leaf)
       and tree.are_true_of(route.steps, counted.counts)
@@ -136,7 +136,7 @@ fn predict(tree_file: Path, logs: [cli.File]) {
   counter = inputs.counter_for(trained.phrases, tree_file)
   var reasons = List<Text>()
   for file in logs {
-    log = inputs.read_log(file.path(), counter) catch e {
+    log = inputs.read_log(file.path(), counter, :ignored) catch e {
       reasons.append(e.reasons)
       continue
     }

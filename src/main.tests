@@ -226,6 +226,14 @@ test "predict gives each log's fault and evidence, and ignores a label" with sce
   })
 }
 
+test "predict ignores a label that's blank or disputed" with scenarios {
+  label = each("fault:\n", "fault: door jam\nfault: worn strip\n")
+  with_saved_tree(() => {
+    write_file("stormy", label + "07:00 pantograph arc\n".repeat(4))
+    expect run_command("predict tree stormy") == CommandResult { stdout: stormy_answer }
+  })
+}
+
 test "predict goes on past a bad log, and then exits with 1" with scenarios {
   with_saved_tree(() => {
     expect run_command("predict tree x stormy")

@@ -57,7 +57,9 @@ fn after_timestamp(line: Str) -> Str? {
   if is_date(first) and is_time(second) { event } else { none }
 }
 
-pub fn parse(text: Str) -> Trip fails BadLine {
+pub type Labels = checked | ignored
+
+pub fn parse(text: Str, labels: Labels = :checked) -> Trip fails BadLine {
   var events = List<Str>(), fault: Str? = none
   for index, padded in text.trim_prefix("\u{feff}").lines() {
     number = index + 1
@@ -65,6 +67,8 @@ pub fn parse(text: Str) -> Trip fails BadLine {
     if line.is_empty() { continue }
 
     if line.strip_prefix("fault:") is some(label) {
+      if labels is :ignored { continue }
+
       name = label.trim()
       if name.is_empty() { fail BadLine { number, mistake: :blank_fault } }
       if fault is some(earlier) and earlier != name {
