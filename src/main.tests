@@ -138,6 +138,18 @@ test "holding logs back is like training without them, and then predicting them"
   })
 }
 
+test "the options' defaults are those in README.md" with scenarios {
+  with_depot(() => {
+    for number in 0..30 {
+      write_file("unique/{number}", "{"06:00 pantograph arc\n".repeat(number)}fault: f{number}")
+    }
+
+    options = "--max-depth 4 --min-leaf 2 --hold-back 20 --seed 1"
+    report = run_command("train unique --phrases phrases {options}").stdout
+    expect run_command("train unique --phrases phrases") == CommandResult { stdout: report }
+  })
+}
+
 test "hidden files aren't logs" with scenarios {
   with_depot(() => {
     for name in [".DS_Store", ".git/HEAD", "older/.swap"] { write_file("logs/{name}", "junk") }
@@ -234,6 +246,25 @@ test "predict ignores a label that's blank or disputed" with scenarios {
   })
 }
 
+test "no name from a file reaches the terminal with a control character in it" with scenarios {
+  with_depot(() => {
+    write_file("phrases", "a\u{1b}rc")
+    for number in 0..8 {
+      write_file(
+        "odd/{number}",
+        "{"06:00 a\u{1b}rc\n".repeat(number % 2)}fault: f\u{1b}{number % 2}",
+      )
+    }
+
+    write_file("new\u{1b}", "06:00 a\u{1b}rc")
+    report = run_command("train odd --phrases phrases --min-leaf 1 --save tree").stdout
+    answer = run_command("predict tree new\u{1b}").stdout
+    for text in [report, answer] {
+      expect text.contains("a\u{fffd}rc") and not text.contains("\u{1b}")
+    }
+  })
+}
+
 test "predict goes on past a bad log, and then exits with 1" with scenarios {
   with_saved_tree(() => {
     expect run_command("predict tree x stormy")
@@ -246,6 +277,15 @@ test "predict refuses a damaged tree" with scenarios {
     write_file("damaged", (read_file("tree") else "").replace(`"phrase":0`, `"phrase":2`))
     expect run_command("predict damaged stormy")
       == refused("damaged: this isn't a saved tree: the tree doesn't fit its phrases and faults")
+  })
+}
+
+test "predict refuses a tree with a blank or repeated phrase" with scenarios {
+  (phrase, problem) =
+    each(("", "a phrase is blank"), ("pantograph arc", `"pantograph arc" is listed twice`))
+  with_saved_tree(() => {
+    write_file("damaged", (read_file("tree") else "").replace("door sensor timeout", phrase))
+    expect run_command("predict damaged stormy") == refused("damaged: {problem}")
   })
 }
 

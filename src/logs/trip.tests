@@ -31,8 +31,16 @@ test "blank lines and Windows files are read" {
 }
 
 test "a line without a real timestamp is refused" {
-  line =
-    each("arc", "25:00 arc", "06:14arc", "06:14+x arc", "2027-01-05 arc", "2027-02-30 06:14 arc")
+  line = each(
+    "arc",
+    "25:00 arc",
+    "06:14arc",
+    "06:14+x arc",
+    "2027-01-05 arc",
+    "2027-02-30 06:14 arc",
+    "06:14:60 arc",
+    "06:14ZZ arc",
+  )
   expect parse("\n{line}") fails BadLine { number: 2, mistake: :no_timestamp }
 }
 
@@ -40,6 +48,52 @@ test "a missing event, a blank fault and two faults are refused" {
   expect parse("06:14 ") fails BadLine { number: 1, mistake: :no_event }
   expect parse("fault: ") fails BadLine { number: 1, mistake: :blank_fault }
   expect parse("fault: ice\nfault: door") fails BadLine { number: 2, mistake: :second_fault }
+}
+
+table Stamp | text: Str {
+  clock     | "06:14"
+  dated     | "2027-01-05 06:14:09"
+  zoned     | "2027-01-05T06:14:09.5+01:00"
+}
+
+// These repeat often, and some look like a label or a timestamp.
+table Event | text: Str {
+  arc       | "arc"
+  capitals  | "Arc  É"
+  label     | "fault: door"
+  clock     | "07:15 arc"
+  date      | "2027-01-05"
+}
+
+table Padding | text: Str {
+  bare        | ""
+  spaces      | "  "
+  tab         | "\t"
+}
+
+type Line = event(Stamp, Event) | label | blank
+
+test "every event is read, in order and as it was written" (lines: List<(Line, Padding)>) {
+  ending = each("\n", "\r\n")
+  var text = "", expected = Trip { events: [], fault: none }
+  for (line, padding) in lines {
+    content = match line {
+      :event(stamp, event) => {
+        expected.events.push(event.text)
+        "{stamp.text} {padding.text}{event.text}"
+      }
+      :label => {
+        expected.fault = "Iced wire"
+        "fault:{padding.text}Iced wire"
+      }
+      :blank => ""
+    }
+
+    text.add("{padding.text}{content}{padding.text}{ending}")
+  }
+
+  expect parse(text) == expected
+  expect parse(text, :ignored) == Trip { ..expected, fault: none }
 }
 
 test "a damaged log is read or refused, and never crashes" (position: u8, inserted: Text) {
