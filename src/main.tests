@@ -162,12 +162,14 @@ test "every bad log is named, and nothing is trained" with scenarios {
     write_file("logs/1", "06:00 arc\n")
     write_file("logs/2", "fault: ice\n06:00\n")
     write_file("logs/3", [0xff])
+    write_file("logs/older/5", "")
     expect run_command(train_all) == CommandResult {
       exit_code: 1,
       stderr: """
         fault-tree: logs/1: there's no "fault: NAME" line
         fault-tree: logs/2:2: there's no event after the timestamp
         fault-tree: logs/3: it isn't UTF-8 text
+        fault-tree: logs/older/5: there's no "fault: NAME" line
 
         """,
     }

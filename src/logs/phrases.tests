@@ -2,6 +2,10 @@ test "phrases keep their order, and blank lines are skipped" {
   expect parse("\u{feff}door timeout\r\n\n  arc \n") == ["door timeout", "arc"]
 }
 
+test "a phrase keeps its capitals and inner spaces" {
+  expect parse("Arc\narc\nDoor  É") == ["Arc", "arc", "Door  É"]
+}
+
 test "an empty list, a blank phrase and a repeated phrase are refused" {
   expect Counter(parse("\n")) fails Problem.no_phrases
   expect Counter(["arc", ""]) fails Problem.blank

@@ -28,6 +28,16 @@ test "the seed decides which logs are held back" {
     != numbers(divide(logs, 20, 2).held_back).sorted()
 }
 
+test "every log is about as likely to be held back as any other" {
+  var times = List.filled(10, 0)
+  for seed in 0..1000 {
+    for number in numbers(divide(numbered(10), 20, u64(seed)).held_back) { times[number] += 1 }
+  }
+
+  // The mean is 200, and this allows four standard deviations.
+  expect times.all(count => 150 <= count <= 250)
+}
+
 test "each fault is scored, and one that was never trained on is always wrong" {
   trained = models.train(["arc"], [log(0, "door"), log(3, "ice")], 1, 1)
   held_back = [log(5, "ice"), log(0, "door"), log(0, "ice"), log(1, "ice"), log(0, "brake")]
