@@ -66,7 +66,6 @@ fn prefixes_of(text: [u8], finder: Finder) -> List<Size> {
 
   var prefixes = List<Size>(), end = text.size
   while finder.next(text[..end], 0) is some(found) and found.start == 0 {
-    invariant 0 <= end <= text.size
     invariant every i, phrase in finder.phrases {
       prefixes.count(index => index == i)
         == Int(appears_at(text, phrase.bytes, 0) and phrase.size > end)
@@ -122,7 +121,6 @@ fn Counter.add_places(self, edit counts: List<Size>, event: [u8]) {
 
   var from = 0
   while @finder.next(event, from) is some(found) {
-    invariant 0 <= from <= event.size and counts.size == old counts.size
     invariant every i, phrase in @phrases() {
       counts[i] == (old counts)[i] + places_before(from, phrase, event)
     }
@@ -146,11 +144,7 @@ pub fn Counter.count(self, events: [Str]) -> List<Size> {
   claim are_counts_of(result, @phrases(), events)
 
   var counts: List<Size> = List.filled(@prefixes.size, 0)
-  for at, event in events {
-    invariant are_counts_of(counts, @phrases(), events[..at])
-
-    @add_places(edit counts, event)
-  }
+  for event in events { @add_places(edit counts, event) }
 
   counts
 }

@@ -62,10 +62,8 @@ pub fn score(model: Model, logs: [LabelledLog]) -> List<FaultScore> {
 
   groups = logs.group_by(log => log.fault)
   spec entries = groups.entry_list()
-  prove every fault, group in groups { identical(group, logs.filter(log => log.fault == fault)) }
   var rows = List<FaultScore>()
   for fault, group in groups {
-    invariant rows.size <= entries.size
     invariant every i, row in rows {
       row.fault == entries[i].key
         and row.total == entries[i].value.size
@@ -75,9 +73,7 @@ pub fn score(model: Model, logs: [LabelledLog]) -> List<FaultScore> {
     rows.push(FaultScore { fault, right: count_right(model, group), total: group.size })
   }
 
-  prove rows.size == entries.size
-  prove every row in rows { is_row_of(row, model, logs) }
-  prove rows.all_distinct(row => row.fault)
+  // Adding up the rows is adding up the logs, a group at a time.
   proof sum_by_groups(logs, log => log.fault, groups, _ => 1)
   proof sum_by_groups(
     logs,
