@@ -23,6 +23,6 @@
 - If any training log is malformed, has no fault or has two different faults, each such log is named and nothing is trained.
 - Training is refused if fewer logs than the minimum leaf size are left after holding back.
 - The held-back logs are drawn at random from all the logs, not from each fault in turn. One whose fault was never trained on counts as wrong. Percentages are rounded down, and the saved tree is the one that was scored.
-- `--save` replaces an existing file, but refuses the phrases file and anything inside the logs folder. A tree of 128 levels or more can be printed, but not saved.
+- `--save` replaces an existing file, but refuses the phrases file and anything inside the logs folder, even through a link. A tree of 128 levels or more can be printed, but not saved.
 - `predict` ignores a log's `fault:` lines, even if they're blank or disagree. It carries on past a bad log, names it at the end and exits with 1.
 - Gains are compared exactly for up to 2^26 training logs (67 million). Beyond that the program may stop on an overflow, but won't choose a wrong split.

@@ -56,19 +56,33 @@ Phrases are counted in the events only, letter for letter and with overlaps. So 
 
 ## What's proved
 
-These hold for any counts and labels.
+These hold for any phrases, events and labels, whenever the program gives an answer.
+- A phrase's count is the number of places where it starts in the log's events, overlapping or not. This relies on the proofs that come with Stet's `multi_search`. Picking the events out of a file is only tested.
 - Each split has the greatest Gini gain of all those that leave enough logs on both sides. Equal gains go to the phrase listed first, and then to the lower threshold. The tree stops only at the depth limit, or where no such split gains anything.
 - A split's two sides together hold exactly its parent's logs, and each leaf's mix is that of the training logs that reach it.
 - No path is longer than the depth limit, and no leaf holds fewer logs than the minimum.
-- A log has exactly one route to a leaf, and each step of the evidence is true of its counts. The likely fault is a commonest one in that leaf.
-- Dividing the logs puts each in either the training share or the held-back share, at the size asked for.
+- A log has exactly one route to a leaf, and each step of the evidence is true of its counts. The likely fault is the commonest in that leaf, and of those that tie, the first by name.
+- A trained tree lists exactly its training logs' faults, in order of name and with no repeats.
+- Dividing the logs puts each in either the training share or the held-back share, at the size asked for. That the draw is fair is only tested.
+- The score has one row for each fault among the held-back logs. A row has the number of those logs, and how many of them the tree gets right. The rows add up to all the held-back logs, and all the right answers.
+- `train` grows the tree from exactly the logs that weren't held back, within the limits that it was given, and scores it on exactly the others. Any tree that it saves or writes as rules is that one. It never goes on past a log that it tried and failed to read.
+- `predict` follows the saved tree, with the counts of that tree's phrases in the log that it has just read.
 - A tree's saved form reads back as the same tree.
+
+The proofs begin at the phrases, events and labels that were parsed, and end at the values that are turned into text or handed over to be saved.
+
+## What's checked at run time
+
+- Each time a tree is made or read, that it names only its own phrases and faults, that every leaf holds a log, and that its faults are in order of name with no repeats. A saved tree that breaks one of these is refused.
+- Indexes and arithmetic, where they aren't proved. It isn't proved that the program never crashes.
 
 ## What's only tested
 
-- Reading logs, and counting phrases. Counts are compared with a search at every position.
-- The score, the printed text, and the commands that join the proved parts, including that held-back logs aren't trained on. The printed rules and predictions for 3,000 logs are compared with a separate version in exact fractions.
+- Finding the logs in a folder, and parsing logs, the phrases file and the command line.
+- The printed text, including the score's overall line and its percentages. For 3,000 logs and four held-back shares, the rules, the score and every prediction are compared with a separate version in exact fractions.
+- That `--save` never writes over an input or into the logs folder, even through a link.
 - That a crash or a full disk during a save leaves the old tree or the new one.
-- That the program doesn't crash. Indexes and arithmetic are checked at run time where they aren't proved, and a saved tree is checked against its phrases and faults each time it's read.
 
-100,000 logs of 200 events each, with 200 phrases, train to depth 6 in about 11 seconds and 220 MB.
+## Speed
+
+100,000 logs of 200 events each, with 200 phrases, train to depth 6 in about 8 seconds and 220 MB. Counting is slowest where a phrase overlaps itself all along an event, since each occurrence is read separately. Counting `aa` in 50 MB of `a` takes 2.5 seconds.
