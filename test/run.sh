@@ -42,6 +42,15 @@ ln -s ../tree links/tree
 expect_exit 0 "$PROGRAM" train logs --phrases phrases --save links/tree
 expect_text tree '"faults"'
 
+# A second name for a log changes nothing, so that log can't be both trained on and scored.
+mkdir trips
+for number in 1 2 3 4; do printf '06:00 pantograph arc\nfault: f%s\n' $number > trips/$number; done
+expect_exit 0 "$PROGRAM" train trips --phrases phrases --hold-back 25
+mv out without_link
+ln -s 4 trips/latest
+expect_exit 0 "$PROGRAM" train trips --phrases phrases --hold-back 25
+diff without_link out
+
 printf 'fault: elsewhere\n' > outside
 ln -s ../outside logs/3
 expect_exit 1 "$PROGRAM" train logs --phrases phrases
