@@ -1,0 +1,60 @@
+import file_details
+import system { FakeDisk }
+
+with Fs, Disk, FileInfo, FileControl = FakeDisk.new()
+
+table Place | folder: Str {
+  early     | "a"
+  late      | "z"
+  hidden    | ".store"
+}
+
+// A link's number chooses one of the names that were made before it, which may be a link too.
+type Kind = file | hard_link(u8) | symlink(u8)
+type Entries = List<(Place, Kind)> where it.size <= 12
+
+// A name in the folder, and the fault of the log that it leads to.
+data Name { path: Text, fault: Text }
+
+// Gives each file a fault of its own.
+fn fill(folder: io.Folder, entries: Entries) -> List<Name> {
+  for place in Place.all { folder.make_folders(place.folder) }
+
+  var names = List<Name>()
+  for number, (place, kind) in entries {
+    path = "{place.folder}/{number}"
+    match kind {
+      :hard_link(choice) if number > 0 => {
+        target = names[Int(choice) % number]
+        file_details.make_hard_link_in(folder, target.path, path)
+        names.push(Name { path, fault: target.fault })
+      }
+      :symlink(choice) if number > 0 => {
+        target = names[Int(choice) % number]
+        file_details.make_symlink_below(folder, path, "../{target.path}")
+        names.push(Name { path, fault: target.fault })
+      }
+      else => {
+        folder.save(path, "fault: f{number}")
+        names.push(Name { path, fault: "f{number}" })
+      }
+    }
+  }
+
+  names
+}
+
+fn faults_read() -> List<Text> {
+  read_labelled_logs("logs", Counter(["arc"])).map(log => log.fault)
+}
+
+test "each log that isn't hidden is read once, however many names it has" (entries: Entries) {
+  names = fill(io.Folder.open_or_create("logs"), entries)
+  visible = names.filter(name => not name.path.starts_with("."))
+  expect faults_read().sorted() == Set.of(visible.map(name => name.fault)).keys().sorted()
+}
+
+test "two files that say the same are two logs" {
+  for name in ["logs/1", "logs/2"] { Fs.write_file(name, "06:00 arc\nfault: ice") }
+  expect faults_read() == ["ice", "ice"]
+}
