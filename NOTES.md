@@ -19,7 +19,7 @@
 - If faults tie in a leaf, the likely one is the first by name, in byte order. Fault names that differ only in capitals are different faults. `predict` refuses a saved tree whose faults are out of that order or repeated.
 - A phrase never spans two events. Blank lines, and spaces around a phrase, an event or a fault, are ignored. A phrase that's listed twice is refused.
 - A timestamp is `HH:MM`, with optional seconds, fraction and attached zone, and optionally after a `YYYY-MM-DD` date and a `T` or a space. Its value and the order of the events don't matter.
-- Training reads every file in and below the folder, except under names that begin with a dot. A link that leads out of the folder is refused.
+- Training reads every file in and below the folder, except under names that begin with a dot. A file that has several names there, by symbolic or hard links, is one log. A link that leads to a folder, to nothing or out of the logs folder is refused.
 - If any training log is malformed, has no fault or has two different faults, each such log is named and nothing is trained.
 - Training is refused if fewer logs than the minimum leaf size are left after holding back.
 - The held-back logs are drawn at random from all the logs, not from each fault in turn. One whose fault was never trained on counts as wrong. Percentages are rounded down, and the saved tree is the one that was scored.

@@ -62,22 +62,47 @@ fn read_labelled_log(path: Path, counter: Counter) -> LabelledLog {
 
 fn is_hidden(name: Str) -> Bool { name.split('/').any(part => part.starts_with(".")) }
 
-// Reads every log in and below the folder, in order of name. A bad log is never skipped, since that
-// would change the tree, but all the bad ones are reported together.
+// Lists what's in and below the folder, in order of name. Symbolic links come last, so that adding
+// one doesn't move its log, and change which logs are held back.
+fn log_entries(folder: Path) -> List<io.WalkEntry> {
+  entries = io.walk(folder, below => not is_hidden(below)) catch e { fail refusal(e.unquoted()) }
+  entries
+    .filter(entry => entry.stat.kind is not :folder and not is_hidden(entry.name))
+    .sorted_by(entry => entry.stat.kind is :link)
+}
+
+// This is the same for all the names that lead to one file.
+data FileId { device: Int, inode: Int }
+
+fn file_id(entry: io.WalkEntry) -> FileId {
+  var stat = entry.stat
+  if stat.kind is :link {
+    target = io.stat(entry.path) catch e { fail refusal(e.unquoted()) }
+    stat = target else fail refusal(io.error(entry.path, :missing).unquoted())
+  }
+
+  FileId { device: stat.device, inode: stat.inode }
+}
+
+// Reads each log in and below the folder once, however many names it has. A bad log is never
+// skipped, since that would change the tree, but all the bad ones are reported together.
 pub fn read_labelled_logs(folder: Path, counter: Counter) -> List<LabelledLog> {
   claim if succeeds {
     read_labelled_log never failed and result.size == read_labelled_log.calls.size
   }
 
-  entries = io.walk(folder, below => not is_hidden(below)) catch e { fail refusal(e.unquoted()) }
-  var logs = List<LabelledLog>(), reasons = List<Text>()
-  for entry in entries {
+  var logs = List<LabelledLog>(), reasons = List<Text>(), seen = Set<FileId>()
+  for entry in log_entries(folder) {
     invariant if reasons.is_empty() {
       read_labelled_log never failed and logs.size == read_labelled_log.calls.size
     }
 
-    if entry.stat.kind is :folder or is_hidden(entry.name) { continue }
-    logs.push(read_labelled_log(entry.path, counter)) catch e { reasons.append(e.reasons) }
+    {
+      is_new = seen.add(file_id(entry))
+      if is_new { logs.push(read_labelled_log(entry.path, counter)) }
+    } catch e {
+      reasons.append(e.reasons)
+    }
   }
 
   if not reasons.is_empty() { fail Refusal { reasons } }

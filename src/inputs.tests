@@ -58,3 +58,22 @@ test "two files that say the same are two logs" {
   for name in ["logs/1", "logs/2"] { Fs.write_file(name, "06:00 arc\nfault: ice") }
   expect faults_read() == ["ice", "ice"]
 }
+
+test "a link to a log doesn't move it" {
+  for name in ["1", "2"] { Fs.write_file("logs/{name}", "fault: f{name}") }
+  file_details.make_symlink("./2", "logs/0")
+  expect faults_read() == ["f1", "f2"]
+}
+
+test "a link that leads to no log is named along with the other bad logs" {
+  Fs.write_file("logs/older/1", "")
+  file_details.make_symlink("./older", "logs/current")
+  file_details.make_symlink("./gone", "logs/latest")
+  expect faults_read() fails Refusal {
+    reasons: [
+      `logs/older/1: there's no "fault: NAME" line`,
+      "logs/current: it's a folder",
+      "logs/latest: no such file or folder",
+    ],
+  }
+}
