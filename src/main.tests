@@ -150,6 +150,14 @@ test "the options' defaults are those in README.md" with scenarios {
   })
 }
 
+test "train reads files whose lines end in CR alone" with scenarios {
+  name = each("phrases", "logs/1")
+  with_depot(() => {
+    write_file(name, (read_file(name) else "").replace("\n", "\r"))
+    expect run_command("{train_all} --min-leaf 1") == CommandResult { stdout: full_tree }
+  })
+}
+
 test "hidden files aren't logs" with scenarios {
   with_depot(() => {
     for name in [".DS_Store", ".git/HEAD", "older/.swap"] { write_file("logs/{name}", "junk") }
@@ -244,6 +252,13 @@ test "predict ignores a label that's blank or disputed" with scenarios {
   label = each("fault:\n", "fault: door jam\nfault: worn strip\n")
   with_saved_tree(() => {
     write_file("stormy", label + "07:00 pantograph arc\n".repeat(4))
+    expect run_command("predict tree stormy") == CommandResult { stdout: stormy_answer }
+  })
+}
+
+test "predict counts the events of a log whose lines end in CR alone" with scenarios {
+  with_saved_tree(() => {
+    write_file("stormy", "fault: unknown\r" + "07:00 pantograph arc\r".repeat(4))
     expect run_command("predict tree stormy") == CommandResult { stdout: stormy_answer }
   })
 }
