@@ -1,3 +1,5 @@
+import ./layout { Layout }
+
 test "phrases keep their order, and blank lines are skipped" {
   expect parse("\u{feff}door timeout\r\n\n  arc \n") == ["door timeout", "arc"]
 }
@@ -38,6 +40,13 @@ table Letter | text: Str {
 }
 
 fn spell(letters: [Letter]) -> Text { letters.map(letter => letter.text).join("") }
+
+test "every phrase is read, in order and as it was written" (
+  entries: List<(List<Letter>, Layout)>,
+) {
+  text = entries.map(((word, layout)) => layout.line(spell(word))).join("")
+  expect parse(text) == entries.map(((word, _)) => spell(word)).filter(word => not word.is_empty())
+}
 
 fn places(phrase: Str, event: Str) -> Int {
   var total = 0

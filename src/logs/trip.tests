@@ -1,3 +1,5 @@
+import ./layout { Ending, Layout, Padding }
+
 test "a timestamp is left out of its event" {
   stamp = each(
     "2027-01-05T06:14:09Z",
@@ -65,18 +67,13 @@ table Event | text: Str {
   date      | "2027-01-05"
 }
 
-table Padding | text: Str {
-  bare        | ""
-  spaces      | "  "
-  tab         | "\t"
-}
-
 type Line = event(Stamp, Event) | label | blank
 
-test "every event is read, in order and as it was written" (lines: List<(Line, Padding)>) {
-  ending = each("\n", "\r\n")
+test "every event is read, in order and as it was written" (
+  entries: List<(Line, Padding, Layout)>,
+) {
   var text = "", expected = Trip { events: [], fault: none }
-  for (line, padding) in lines {
+  for (line, padding, layout) in entries {
     content = match line {
       :event(stamp, event) => {
         expected.events.push(event.text)
@@ -89,11 +86,16 @@ test "every event is read, in order and as it was written" (lines: List<(Line, P
       :blank => ""
     }
 
-    text.add("{padding.text}{content}{padding.text}{ending}")
+    text.add(layout.line(content))
   }
 
   expect parse(text) == expected
   expect parse(text, :ignored) == Trip { ..expected, fault: none }
+}
+
+test "a bad line is numbered rightly, however the lines before it end" (endings: List<Ending>) {
+  text = endings.map(ending => "06:14 arc{ending.text}").join("")
+  expect parse("{text}arc") fails BadLine { number: endings.size + 1, mistake: :no_timestamp }
 }
 
 test "a damaged log is read or refused, and never crashes" (position: u8, inserted: Text) {
