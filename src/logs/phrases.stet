@@ -3,6 +3,7 @@ pub module
 
 part proofs/phrases
 
+import ./lines
 import ./search { Finder }
 
 pub type Problem = no_phrases | blank | repeated(Text) | too_large
@@ -19,8 +20,7 @@ pub fn Problem.message(self) -> Text {
 // There's a phrase on each line. Their order is kept, since it breaks ties between splits.
 pub fn parse(text: Str) -> List<Text> {
   var phrases = List<Text>()
-  for padded in text.trim_prefix("\u{feff}").lines() {
-    line = padded.trim()
+  for line in lines.trimmed(text) {
     if not line.is_empty() { phrases.push(line) }
   }
 

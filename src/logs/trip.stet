@@ -5,6 +5,7 @@
 pub module
 
 import time
+import ./lines
 
 // The events have no timestamps, so that a phrase such as "06" is never found in one.
 pub data Trip { events: List<Str>, fault: Str? }
@@ -61,9 +62,8 @@ pub type Labels = checked | ignored
 
 pub fn parse(text: Str, labels: Labels = :checked) -> Trip fails BadLine {
   var events = List<Str>(), fault: Str? = none
-  for index, padded in text.trim_prefix("\u{feff}").lines() {
+  for index, line in lines.trimmed(text) {
     number = index + 1
-    line = padded.trim()
     if line.is_empty() { continue }
 
     if line.strip_prefix("fault:") is some(label) {
