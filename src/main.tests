@@ -158,6 +158,21 @@ test "train reads files whose lines end in CR alone" with scenarios {
   })
 }
 
+test "a no-break space after a phrase or a fault is ignored" with scenarios {
+  (name, word) = each(("phrases", "arc"), ("logs/1", "wire"))
+  with_depot(() => {
+    write_file(name, (read_file(name) else "").replace("{word}\n", "{word}\u{a0}\n"))
+    expect run_command("{train_all} --min-leaf 1") == CommandResult { stdout: full_tree }
+  })
+}
+
+test "two lists of phrases can be joined, each with its byte-order mark" with scenarios {
+  with_depot(() => {
+    write_file("phrases", "\u{feff}pantograph arc\r\n\u{feff}door sensor timeout\r\n")
+    expect run_command("{train_all} --min-leaf 1") == CommandResult { stdout: full_tree }
+  })
+}
+
 test "hidden files aren't logs" with scenarios {
   with_depot(() => {
     for name in [".DS_Store", ".git/HEAD", "older/.swap"] { write_file("logs/{name}", "junk") }
