@@ -4,6 +4,11 @@ pub table Padding | text: Str {
   bare            | ""
   spaces          | "  "
   tab             | "\t"
+  no_break        | "\u{a0}"
+  narrow          | " \u{202f} "
+  wide            | "\u{3000}"
+  zero_width      | "\u{200b}"
+  byte_order_mark | "\u{feff}"
 }
 
 pub table Ending | text: Str {
