@@ -18,7 +18,7 @@
 - A threshold is a whole number, and the lowest that divides the training logs that way. So if they have counts of 2 and 9, the rule is `<= 2`, and a new log with 3 goes to the high side.
 - If faults tie in a leaf, the likely one is the first by name, in byte order. Fault names that differ only in capitals are different faults. `predict` refuses a saved tree whose faults are out of that order or repeated.
 - A line of a log or of the phrases file ends in LF, CR LF or CR.
-- A phrase never spans two events. Blank lines, and spaces around a phrase, an event or a fault, are ignored. A phrase that's listed twice is refused.
+- A phrase never spans two events. Blank lines, and spaces around a phrase, an event or a fault, are ignored. That includes no-break and other Unicode spaces, zero-width spaces and byte-order marks. A phrase that's listed twice is refused.
 - A timestamp is `HH:MM`, with optional seconds, fraction and attached zone, and optionally after a `YYYY-MM-DD` date and a `T` or a space. Its value and the order of the events don't matter.
 - Training reads every file in and below the folder, except under names that begin with a dot. A file that has several names there, by symbolic or hard links, is one log. A link that leads to a folder, to nothing or out of the logs folder is refused.
 - If any training log is malformed, has no fault or has two different faults, each such log is named and nothing is trained.

@@ -22,10 +22,10 @@ pub data BadLine { number: Int, mistake: Mistake }
 const blanks = ascii_set(" \t")
 const zone_starts = ascii_set("Z+-")
 
-// Returns the first word, and the rest without the blanks before it.
+// Returns the first word, and the rest without its padding.
 fn cut_word(text: Str) -> (Str, Str) {
   end = text.find_in(blanks) else text.size
-  (text[..end], text[end..].trim_start())
+  (text[..end], lines.trim(text[end..]))
 }
 
 fn is_date(word: Str) -> Bool { time.Date.parse(word) is not none }
@@ -69,7 +69,7 @@ pub fn parse(text: Str, labels: Labels = :checked) -> Trip fails BadLine {
     if line.strip_prefix("fault:") is some(label) {
       if labels is :ignored { continue }
 
-      name = label.trim()
+      name = lines.trim(label)
       if name.is_empty() { fail BadLine { number, mistake: :blank_fault } }
       if fault is some(earlier) and earlier != name {
         fail BadLine { number, mistake: :second_fault }

@@ -47,8 +47,9 @@ test "a line without a real timestamp is refused" {
 }
 
 test "a missing event, a blank fault and two faults are refused" {
-  expect parse("06:14 ") fails BadLine { number: 1, mistake: :no_event }
-  expect parse("fault: ") fails BadLine { number: 1, mistake: :blank_fault }
+  padding = each(Padding.all).text
+  expect parse("06:14 {padding}") fails BadLine { number: 1, mistake: :no_event }
+  expect parse("fault: {padding}") fails BadLine { number: 1, mistake: :blank_fault }
   expect parse("fault: ice\nfault: door") fails BadLine { number: 2, mistake: :second_fault }
 }
 
