@@ -15,7 +15,13 @@ fn read_text(path: Path) -> Text {
   io.read_text(path) catch e { fail refusal(e.unquoted()) }
 }
 
-pub fn read_phrases(path: Path) -> List<Text> { phrases.parse(read_text(path)) }
+pub fn read_phrases(path: Path) -> List<Text> {
+  claim if succeeds {
+    any phrases.parse(_) returned parsed { result == parsed }
+  }
+
+  phrases.parse(read_text(path))
+}
 
 pub fn counter_for(listed: [Text], source: Path) -> Counter {
   claim if succeeds { result.phrases() == listed }
@@ -24,6 +30,10 @@ pub fn counter_for(listed: [Text], source: Path) -> Counter {
 }
 
 pub fn read_model(path: Path) -> Model {
+  claim if succeeds {
+    any saved.decode(_) returned decoded { result == decoded }
+  }
+
   saved.decode(read_text(path)) catch json.Error(e) {
     fail refusal("{path.text()}: this isn't a saved tree: {e}")
   }
@@ -84,18 +94,21 @@ fn file_id(entry: io.WalkEntry) -> FileId {
   FileId { device: stat.device, inode: stat.inode }
 }
 
+// No read has failed, and these are their results, in order.
+spec fn are_the_logs_read(logs: [LabelledLog]) -> Bool {
+  read_labelled_log never failed
+    and logs.size == read_labelled_log.calls.size
+    and every i, call in read_labelled_log.calls { call.result == logs[i] }
+}
+
 // Reads each log in and below the folder once, however many names it has. A bad log is never
 // skipped, since that would change the tree, but all the bad ones are reported together.
 pub fn read_labelled_logs(folder: Path, counter: Counter) -> List<LabelledLog> {
-  claim if succeeds {
-    read_labelled_log never failed and result.size == read_labelled_log.calls.size
-  }
+  claim if succeeds { are_the_logs_read(result) }
 
   var logs = List<LabelledLog>(), reasons = List<Text>(), seen = Set<FileId>()
   for entry in log_entries(folder) {
-    invariant if reasons.is_empty() {
-      read_labelled_log never failed and logs.size == read_labelled_log.calls.size
-    }
+    invariant if reasons.is_empty() { are_the_logs_read(logs) }
 
     {
       is_new = seen.add(file_id(entry))
