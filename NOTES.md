@@ -5,6 +5,9 @@
 - **Is a split that gains nothing still made?** Here it isn't, so a node stays a leaf unless some split has a gain above zero. A fault that only shows in two phrases together, with no sign in either alone, isn't found.
 - **What if the best split would leave too small a leaf?** Here the best of the splits that respect the minimum is made.
 - **Does "Arc" match "arc", and does "arc" occur in "search"?** Here a phrase matches letter for letter, capitals included, and may be part of a longer word.
+- **Is a copy of a log a second log?** Here it is, since two short trips could read the same. So a stray backup such as `trip-04.log~` counts twice, and flatters the score if one copy is trained on and the other held back. Copies could be refused instead.
+- **Should a phrase that no log has be pointed out?** Here it isn't, so a misspelt phrase is just never used. So is one that only looks right, with a no-break space inside it or an accent that's encoded another way.
+- **Should `predict` answer for a log with no events?** Here it does, with every count at 0. Nothing marks the end of a log, so one that's empty or cut short usually gets a likely fault like any other.
 
 ## Rules that must always hold
 1. A phrase's count in a log is the number of places where it occurs in the log's events, whether or not those places overlap.
@@ -24,6 +27,6 @@
 - If any training log is malformed, has no fault or has two different faults, each such log is named and nothing is trained.
 - Training is refused if fewer logs than the minimum leaf size are left after holding back.
 - The held-back logs are drawn at random from all the logs, not from each fault in turn. One whose fault was never trained on counts as wrong. Percentages are rounded down, and the saved tree is the one that was scored.
-- `--save` replaces an existing file, but refuses the phrases file and anything inside the logs folder, even through a link. A tree of 128 levels or more can be printed, but not saved.
+- `--save` replaces an existing file, but refuses the phrases file and anything inside the logs folder, even through a link. A tree of 128 levels or more can be printed, but not saved. If a save fails, the tree isn't printed either.
 - `predict` ignores a log's `fault:` lines, even if they're blank or disagree. It carries on past a bad log, names it at the end and exits with 1.
 - Gains are compared exactly for up to 2^26 training logs (67 million). Beyond that the program may stop on an overflow, but won't choose a wrong split.

@@ -65,7 +65,7 @@ These hold for any phrases, events and labels, whenever the program gives an ans
 - A trained tree lists exactly its training logs' faults, in order of name and with no repeats.
 - Dividing the logs puts each in either the training share or the held-back share, at the size asked for. That the draw is fair is only tested.
 - The score has one row for each fault among the held-back logs. A row has the number of those logs, and how many of them the tree gets right. The rows add up to all the held-back logs, and all the right answers.
-- `train` grows the tree from exactly the logs that weren't held back, within the limits that it was given, and scores it on exactly the others. Any tree that it saves or writes as rules is that one. It never goes on past a log that it tried and failed to read.
+- `train` grows the tree from exactly the logs that weren't held back, within the limits that it was given, and scores it on exactly the others. Any tree that it saves or writes as rules is that one. It trains nothing if it fails to read a log.
 - `predict` follows the saved tree, with the counts of that tree's phrases in the log that it has just read.
 - A tree's saved form reads back as the same tree.
 
@@ -78,11 +78,12 @@ The proofs begin at the phrases, events and labels that were parsed, and end at 
 
 ## What's only tested
 
-- Finding the logs in a folder, and parsing logs, the phrases file and the command line.
+- Finding the logs in a folder, and reading each just once even if links lead to it. A copy of a log counts as another log, so one may be trained on and the other scored.
+- Parsing logs, the phrases file and the command line.
 - The printed text, including the score's overall line and its percentages. For 3,000 logs and four held-back shares, the rules, the score and every prediction are compared with a separate version in exact fractions.
 - That `--save` never writes over an input or into the logs folder, even through a link.
 - That a crash or a full disk during a save leaves the old tree or the new one.
 
 ## Speed
 
-100,000 logs of 200 events each, with 200 phrases, train to depth 6 in about 8 seconds and 220 MB. Counting is slowest where a phrase overlaps itself all along an event, since each occurrence is read separately. Counting `aa` in 50 MB of `a` takes 2.5 seconds.
+100,000 logs of 200 events each, with 200 phrases, train to depth 6 in about 8 seconds and 230 MB. Counting is slowest where a phrase overlaps itself all along an event, since each occurrence is read separately. Counting `aa` in 50 MB of `a` takes 2.5 seconds.
