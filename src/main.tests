@@ -4,6 +4,15 @@ import server/scenarios {
   write_file,
 }
 
+fn with_files(files: [(Str, Str)], scene: fn()) {
+  scenarios.run(
+    main,
+    autostart: false,
+    files: files.map(((name, text)) => (name, text.bytes)),
+    scene,
+  )
+}
+
 fn with_depot(scene: fn()) {
   files = [
     ("phrases", "pantograph arc\ndoor sensor timeout\n"),
@@ -13,12 +22,7 @@ fn with_depot(scene: fn()) {
     ("logs/4", "06:00 door sensor timeout\nfault: door jam\n"),
     ("logs/older/5", "06:00 pantograph arc\nfault: worn strip\n"),
   ]
-  scenarios.run(
-    main,
-    autostart: false,
-    files: files.map(((name, text)) => (name, text.bytes)),
-    scene,
-  )
+  with_files(files, scene)
 }
 
 fn refused(message: Str) -> CommandResult {
@@ -301,6 +305,75 @@ test "predict goes on past a bad log, and then exits with 1" with scenarios {
   with_saved_tree(() => {
     expect run_command("predict tree x stormy")
       == CommandResult { ..refused("x: no such file or folder"), stdout: stormy_answer }
+  })
+}
+
+// Two logs of each of two faults, which "pantograph arc" tells apart.
+fn with_small_depot(phrases: Str, scene: fn()) {
+  files = [
+    ("phrases", phrases),
+    ("logs/1", "07:00 pantograph arc\n07:01 line voltage dip\nfault: iced wire\n"),
+    (
+      "logs/2",
+      "07:00 pantograph arc\n07:01 pantograph arc\n07:02 line voltage dip\nfault: iced wire\n",
+    ),
+    ("logs/3", "07:00 door sensor timeout\nfault: door jam\n"),
+    ("logs/4", "07:00 door sensor timeout\n07:05 departed\nfault: door jam\n"),
+  ]
+  with_files(files, scene)
+}
+
+test "predict refuses a log with no events, even if the tree is one leaf" with scenarios {
+  (depth, contents) = each((4, ""), (0, "\n"))
+  with_small_depot("pantograph arc\n", () => {
+    expect run_command("{train_all} --max-depth {depth} --save tree").exit_code == 0
+    write_file("empty.log", contents)
+    expect run_command("predict tree empty.log") == refused("empty.log: the log has no events")
+  })
+}
+
+test "predict answers for a log with any event, but not for one with just a label" with scenarios {
+  arc_answer = """
+    arc.log: iced wire
+        "pantograph arc" occurs 1 time (> 0)
+        the leaf holds 2 logs: 2 iced wire
+
+    """
+  quiet_answer = """
+    quiet.log: door jam
+        "pantograph arc" occurs 0 times (<= 0)
+        the leaf holds 2 logs: 2 door jam
+
+    """
+  with_small_depot("line voltage dpi\npantograph arc\n", () => {
+    expect run_command("{train_all} --save tree").exit_code == 0
+    write_file("arc.log", "08:00 pantograph arc\n")
+    write_file("label.log", "\n  \nfault: iced wire\n")
+    write_file("quiet.log", "08:00 departed\n")
+    expect run_command("predict tree quiet.log") == CommandResult { stdout: quiet_answer }
+    expect run_command("predict tree arc.log label.log quiet.log") == CommandResult {
+      ..refused("label.log: the log has no events"),
+      stdout: arc_answer + quiet_answer,
+    }
+  })
+}
+
+test "train still uses a labelled log with no events" with scenarios {
+  with_small_depot("pantograph arc\n", () => {
+    write_file("logs/5", "fault: door jam\n")
+    expect run_command(train_all) == CommandResult {
+      stdout: """
+        Trained on 5 logs, with 0 held back.
+
+        if "pantograph arc" <= 0:
+            -> door jam (3 logs: 3 door jam)
+        else ("pantograph arc" > 0):
+            -> iced wire (2 logs: 2 iced wire)
+
+        No logs were held back, so there's no score.
+
+        """,
+    }
   })
 }
 
