@@ -39,13 +39,15 @@ pub fn read_model(path: Path) -> Model {
   }
 }
 
-pub data CountedLog { counts: List<Size>, fault: Text? }
+// Counts of 0 don't say whether a log has no events, or just none of the phrases.
+pub data CountedLog { counts: List<Size>, has_events: Bool, fault: Text? }
 
 pub fn read_log(path: Path, counter: Counter, labels: trip.Labels) -> CountedLog {
   claim if succeeds {
     any read_text(_) returned contents {
       trip.parse(contents, labels) returns parsed
         and result.fault == parsed.fault
+        and result.has_events == (parsed.events.size > 0)
         and phrases.are_counts_of(result.counts, counter.phrases(), parsed.events)
     }
   }
@@ -55,7 +57,11 @@ pub fn read_log(path: Path, counter: Counter, labels: trip.Labels) -> CountedLog
     fail refusal("{path.text()}:{e.number}: {e.mistake.message}")
   }
 
-  CountedLog { counts: counter.count(log.events), fault: log.fault }
+  CountedLog {
+    counts: counter.count(log.events),
+    has_events: not log.events.is_empty(),
+    fault: log.fault,
+  }
 }
 
 fn read_labelled_log(path: Path, counter: Counter) -> LabelledLog {

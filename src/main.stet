@@ -32,6 +32,11 @@ data Train {
 Command is cli.Cli
 Train is cli.Cli
 
+// No fault is named on no information.
+claim before evidence.text(_, _, _) {
+  last inputs.read_log(_, _, _) returned counted and counted.has_events
+}
+
 fn print(text: Str) {
   io.with_stdout(add => add(text)) catch e { fail refusal("the output is incomplete: {e.text()}") }
 }

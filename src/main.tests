@@ -3,6 +3,7 @@ import server/scenarios {
   CommandResult, check_all_or_nothing, check_concurrent, read_file, run_command, start_command,
   write_file,
 }
+import logs/layout { Layout }
 
 fn with_files(files: [(Str, Str)], scene: fn()) {
   scenarios.run(
@@ -355,6 +356,43 @@ test "predict answers for a log with any event, but not for one with just a labe
       ..refused("label.log: the log has no events"),
       stdout: arc_answer + quiet_answer,
     }
+  })
+}
+
+table NewLine  | text: Str               | is_event: Bool {
+  blank        | ""                      | false
+  label        | "fault: door jam"       | false
+  blank_label  | "fault:"                | false
+  phrase_label | "fault: pantograph arc" | false
+  phrase       | "07:00 pantograph arc"  | true
+  no_phrase    | "07:00 departed"        | true
+  like_label   | "07:00 fault: door jam" | true
+}
+
+type NewLog = List<(NewLine, Layout)> where it.size <= 4
+type NewLogs = List<NewLog> where 1 <= it.size <= 5
+
+test "predict names a fault for exactly the logs that have an event" (logs: NewLogs, depth: Few)
+    with scenarios {
+  with_depot(() => {
+    expect run_command("{train_all} --max-depth {depth} --save tree").exit_code == 0
+
+    var names = List<Text>(), answered = List<Text>(), refusals = ""
+    for number, lines in logs {
+      name = "new/{number}"
+      names.push(name)
+      write_file(name, lines.map(((line, layout)) => layout.line(line.text)).join(""))
+      if lines.any(((line, _)) => line.is_event) {
+        answered.push(name)
+      } else {
+        refusals.add("fault-tree: {name}: the log has no events\n")
+      }
+    }
+
+    outcome = run_command("predict tree {names.join(" ")}")
+    expect names.filter(name => outcome.stdout.contains("{name}: ")) == answered
+    expect outcome.stderr == refusals
+    expect outcome.exit_code == if answered == names { 0 } else { 1 }
   })
 }
 
