@@ -7,7 +7,6 @@
 - **Does "Arc" match "arc", and does "arc" occur in "search"?** Here a phrase matches letter for letter, capitals included, and may be part of a longer word.
 - **Is a copy of a log a second log?** Here it is, since two short trips could read the same. So a stray backup such as `trip-04.log~` counts twice, and flatters the score if one copy is trained on and the other held back. Copies could be refused instead.
 - **Should a phrase that no log has be pointed out?** Here it isn't, so a misspelt phrase is just never used. So is one that only looks right, with a no-break space inside it or an accent that's encoded another way.
-- **Should `predict` answer for a log with no events?** Here it does, with every count at 0. Nothing marks the end of a log, so one that's empty or cut short usually gets a likely fault like any other.
 
 ## Rules that must always hold
 1. A phrase's count in a log is the number of places where it occurs in the log's events, whether or not those places overlap.
@@ -16,6 +15,7 @@
 4. No path is longer than the depth limit, and no leaf holds fewer logs than the minimum.
 5. A log is either trained on or held back for the score, never both and never neither.
 6. A saved tree gives the same answers as the tree that was trained, and every step of the evidence that it gives is true of the log.
+7. `predict` never names a fault for a log that has no events.
 
 ## Other rules
 - A threshold is a whole number, and the lowest that divides the training logs that way. So if they have counts of 2 and 9, the rule is `<= 2`, and a new log with 3 goes to the high side.
@@ -28,5 +28,6 @@
 - Training is refused if fewer logs than the minimum leaf size are left after holding back.
 - The held-back logs are drawn at random from all the logs, not from each fault in turn. One whose fault was never trained on counts as wrong. Percentages are rounded down, and the saved tree is the one that was scored.
 - `--save` replaces an existing file, but refuses the phrases file and anything inside the logs folder, even through a link. A tree of 128 levels or more can be printed, but not saved. If a save fails, the tree isn't printed either.
+- A labelled log with no events is trained on or scored like any other, with every count at 0.
 - `predict` ignores a log's `fault:` lines, even if they're blank or disagree. It carries on past a bad log, names it at the end and exits with 1.
 - Gains are compared exactly for up to 2^26 training logs (67 million). Beyond that the program may stop on an overflow, but won't choose a wrong split.

@@ -41,6 +41,10 @@ Give it a saved tree and one or more logs.
         "line voltage dip" occurs 2 times (> 1)
         the leaf holds 5 logs: 5 iced wire
 
+A log with no events is refused, and the other logs still get their answers. That's one that's empty, or has only blank lines and `fault:` lines. A log with any event is answered, even if none of the phrases occurs in it.
+
+Nothing marks the end of a log, so one that's cut short can't be told from a short trip. It's answered from the events that are left, and that answer may be wrong.
+
 Either command exits with 1 if a file can't be read, used or written, or there are too few logs, and with 2 for a wrong command line.
 
 ## Logs

@@ -42,7 +42,7 @@ pub fn read_model(path: Path) -> Model {
 // Counts of 0 don't say whether a log has no events, or just none of the phrases.
 pub data CountedLog { counts: List<Size>, has_events: Bool, fault: Text? }
 
-pub fn read_log(path: Path, counter: Counter, labels: trip.Labels) -> CountedLog {
+fn read_log(path: Path, counter: Counter, labels: trip.Labels) -> CountedLog {
   claim if succeeds {
     any read_text(_) returned contents {
       trip.parse(contents, labels) returns parsed
@@ -62,6 +62,15 @@ pub fn read_log(path: Path, counter: Counter, labels: trip.Labels) -> CountedLog
     has_events: not log.events.is_empty(),
     fault: log.fault,
   }
+}
+
+// Reads a log whose fault is to be found. Without an event, there's nothing to go on.
+pub fn read_new_log(path: Path, counter: Counter) -> CountedLog {
+  claim succeeds == any read_log(_, _, _) returned counted { counted.has_events }
+
+  log = read_log(path, counter, :ignored)
+  if not log.has_events { fail refusal("{path.text()}: the log has no events") }
+  log
 }
 
 fn read_labelled_log(path: Path, counter: Counter) -> LabelledLog {

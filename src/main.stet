@@ -126,7 +126,7 @@ fn train(folder: Path, options: Train) {
   print("Trained on {sizes}.\n\n{rules.text(trained)}\n{scores.text(score)}")
 }
 
-// A log that can't be read doesn't keep the others from getting their answers.
+// A log that's refused doesn't keep the others from getting their answers.
 fn predict(tree_file: Path, logs: [cli.File]) {
   // Each answer is the saved tree's, for the log that was just read and the tree's own phrases.
   claim before evidence.text(_, used, route) {
@@ -141,7 +141,7 @@ fn predict(tree_file: Path, logs: [cli.File]) {
   counter = inputs.counter_for(trained.phrases, tree_file)
   var reasons = List<Text>()
   for file in logs {
-    log = inputs.read_log(file.path(), counter, :ignored) catch e {
+    log = inputs.read_new_log(file.path(), counter) catch e {
       reasons.append(e.reasons)
       continue
     }

@@ -136,6 +136,13 @@ test "holding logs back is like training without them, and then predicting them"
     expect read_file("scored") == read_file("plain")
     if held_back.is_empty() { return }
 
+    // A log with no events is scored, but `predict` needs one. This one changes no count.
+    for number in held_back {
+      if logs[number].arcs + logs[number].timeouts == 0 {
+        write_file("all/{number}", "06:00 departed")
+      }
+    }
+
     answers =
       run_command("predict plain {held_back.map(number => "all/{number}").join(" ")}").stdout
     right = held_back.count(number => answers.contains("all/{number}: f{logs[number].fault}\n"))

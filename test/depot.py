@@ -18,11 +18,11 @@ LOG_COUNT, MAX_DEPTH, MIN_LEAF = 3000, 6, 7
 
 
 def write_logs():
-    """Returns each log's name, counts and fault."""
+    """Returns each log's name, counts and fault, and the names of those that have no events."""
     rng = random.Random(1)
     weights = {fault: [rng.choice([1, 1, 1, 5]) for _ in EVENTS] for fault in FAULTS}
     Path("logs").mkdir()
-    logs = []
+    logs, eventless = [], []
     for number in range(LOG_COUNT):
         name, fault = f"logs/{number}", rng.choice(FAULTS)
         events = rng.choices(EVENTS, weights[fault], k=rng.randrange(30))
@@ -31,7 +31,9 @@ def write_logs():
         text = "\n".join(events)
         counts = [sum(text.startswith(phrase, at) for at in range(len(text))) for phrase in PHRASES]
         logs.append((name, counts, fault))
-    return logs
+        if not events:
+            eventless.append(name)
+    return logs, eventless
 
 
 def impurity(logs):
@@ -100,18 +102,21 @@ def score(logs, leaves):
         for fault in sorted({log[2] for log in logs}))
 
 
-def run(*arguments):
-    return subprocess.check_output([os.environ["PROGRAM"], *arguments], text=True)
+def run(*arguments, exit_code=0):
+    """Returns the standard output and the standard error."""
+    done = subprocess.run([os.environ["PROGRAM"], *arguments], capture_output=True, text=True)
+    assert done.returncode == exit_code, f"exit code {done.returncode}: {done.stderr}"
+    return done.stdout, done.stderr
 
 
 def held_back_names(options):
     """The draw doesn't depend on what's in the logs. So it's the same in a folder of the same names
     where each log has a fault of its own, and there the score lists the logs that were drawn."""
-    report = run("train", "twins", "--phrases", "phrases", "--max-depth", "0", *options)
+    report, _ = run("train", "twins", "--phrases", "phrases", "--max-depth", "0", *options)
     return set(re.findall(r"^    (logs/\d+): 0 of 1 right", report, re.MULTILINE))
 
 
-logs = write_logs()
+logs, eventless = write_logs()
 Path("phrases").write_text("\n".join(PHRASES))
 Path("twins").mkdir()
 for name, _, _ in logs:
@@ -126,8 +131,11 @@ for percent, seed in [(0, 1), (20, 1), (55, 7), (99, 2)]:
 
     expected = (f"Trained on {len(training):,} logs, with {len(held_back):,} held back.\n\n"
                 f"{grow(training, [], leaves)}\n{score(held_back, leaves)}")
-    report = run("train", "logs", "--phrases", "phrases", "--save", "tree", *options,
-                 "--max-depth", str(MAX_DEPTH), "--min-leaf", str(MIN_LEAF))
+    report, _ = run("train", "logs", "--phrases", "phrases", "--save", "tree", *options,
+                    "--max-depth", str(MAX_DEPTH), "--min-leaf", str(MIN_LEAF))
     assert report == expected, f"{options}:\n{report}\nexpected:\n{expected}"
-    answers = run("predict", "tree", *(name for name, _, _ in logs))
-    assert answers == "".join(answer(log, leaves) for log in logs), f"{options}: predictions differ"
+
+    answers, refusals = run("predict", "tree", *(name for name, _, _ in logs), exit_code=1)
+    expected = "".join(answer(log, leaves) for log in logs if log[0] not in eventless)
+    assert answers == expected, f"{options}: predictions differ"
+    assert refusals == "".join(f"fault-tree: {name}: the log has no events\n" for name in eventless)
