@@ -1,13 +1,5 @@
 # Notes
 
-## Open questions about the spec
-- **How is a log labelled?** The spec doesn't say. Here it's by a line such as `fault: iced wire`, anywhere in the log.
-- **Is a split that gains nothing still made?** Here it isn't, so a node stays a leaf unless some split has a gain above zero. A fault that only shows in two phrases together, with no sign in either alone, isn't found.
-- **What if the best split would leave too small a leaf?** Here the best of the splits that respect the minimum is made.
-- **Does "Arc" match "arc", and does "arc" occur in "search"?** Here a phrase matches letter for letter, capitals included, and may be part of a longer word.
-- **Is a copy of a log a second log?** Here it is, since two short trips could read the same. So a stray backup such as `trip-04.log~` counts twice, and flatters the score if one copy is trained on and the other held back. Copies could be refused instead.
-- **Should a phrase that no log has be pointed out?** Here it isn't, so a misspelt phrase is just never used. So is one that only looks right, with a no-break space inside it or an accent that's encoded another way.
-
 ## Rules that must always hold
 1. A phrase's count in a log is the number of places where it occurs in the log's events, whether or not those places overlap.
 2. Each split is the one with the greatest Gini gain. Equal gains go to the phrase listed first, and then to the lower threshold.
@@ -16,8 +8,14 @@
 5. A log is either trained on or held back for the score, never both and never neither.
 6. A saved tree gives the same answers as the tree that was trained, and every step of the evidence that it gives is true of the log.
 7. `predict` never names a fault for a log that has no events.
+8. When a tree is grown, a phrase is warned of if, and only if, it occurs in none of the logs.
 
 ## Other rules
+- A line such as `fault: iced wire`, anywhere in a log, labels it.
+- A split that gains nothing isn't made. So a fault that only shows in two phrases together, with no sign in either alone, isn't found.
+- If the best split would leave too small a leaf, the best of the splits that respect the minimum is made.
+- A phrase matches letter for letter, capitals included, and may be part of a longer word. So "arc" occurs in "search", and not in "Arc".
+- A copy of a log is a second log. So a stray backup such as `trip-04.log~` counts twice.
 - A threshold is a whole number, and the lowest that divides the training logs that way. So if they have counts of 2 and 9, the rule is `<= 2`, and a new log with 3 goes to the high side.
 - If faults tie in a leaf, the likely one is the first by name, in byte order. Fault names that differ only in capitals are different faults. `predict` refuses a saved tree whose faults are out of that order or repeated.
 - A line of a log or of the phrases file ends in LF, CR LF or CR.
@@ -28,6 +26,7 @@
 - Training is refused if fewer logs than the minimum leaf size are left after holding back.
 - The held-back logs are drawn at random from all the logs, not from each fault in turn. One whose fault was never trained on counts as wrong. Percentages are rounded down, and the saved tree is the one that was scored.
 - `--save` replaces an existing file, but refuses the phrases file and anything inside the logs folder, even through a link. A tree of 128 levels or more can be printed, but not saved. If a save fails, the tree isn't printed either.
+- The warnings about phrases come as soon as the tree is grown, so they're given even if saving or printing it then fails. If no tree is grown there are none, and `predict` never gives them.
 - A labelled log with no events is trained on or scored like any other, with every count at 0.
 - `predict` ignores a log's `fault:` lines, even if they're blank or disagree. It carries on past a bad log, names it at the end and exits with 1.
 - Gains are compared exactly for up to 2^26 training logs (67 million). Beyond that the program may stop on an overflow, but won't choose a wrong split.
