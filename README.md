@@ -31,6 +31,10 @@ Build it with `stet release -o out/fault-tree`.
 | `--seed N` | Chooses which logs are held back. The same folder and seed give the same choice. | 1 |
 | `--save FILE` | Where to save the tree, with its phrases | not saved |
 
+A phrase that occurs in none of the logs, held back or not, may be misspelt. So each such phrase gets a line on standard error, in the order of the phrases file. The tree is still printed and saved, with all its phrases.
+
+    fault-tree: warning: "line voltage dpi" occurs in no log
+
 ## Predicting
 
 Give it a saved tree and one or more logs.

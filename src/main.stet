@@ -6,7 +6,8 @@ import system
 import report/evidence
 import report/rules
 import report/scores
-import training/model { Model }
+import report/warnings
+import training/model { LabelledLog, Model }
 import training/saved
 import training/scoring { Division, Percent }
 import training/splits { LeafSize }
@@ -61,6 +62,13 @@ fn save(trained: Model, destination: Path) {
   }
 
   io.save(destination, contents) catch e { fail refusal(e.unquoted()) }
+}
+
+fn warn_of_absent_phrases(trained: Model, logs: [LabelledLog]) {
+  for phrase in model.absent_phrases(trained.phrases.size, logs) {
+    // A line of the log would cut a long phrase short.
+    io.print_error("fault-tree: {warnings.absent_phrase(trained, phrase)}")
+  }
 }
 
 fn train(folder: Path, options: Train) {
@@ -120,6 +128,7 @@ fn train(folder: Path, options: Train) {
     fail refusal("can't train on {sizes}, since --min-leaf is {options.min_leaf}")
   }
 
+  warn_of_absent_phrases(trained, logs)
   if options.save is some(file) { save(trained, file.path()) }
 
   score = scoring.score(trained, held_back)

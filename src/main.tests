@@ -30,6 +30,8 @@ fn refused(message: Str) -> CommandResult {
   CommandResult { exit_code: 1, stderr: "fault-tree: {message}\n" }
 }
 
+fn warning(phrase: Str) -> Text { "fault-tree: warning: \"{phrase}\" occurs in no log\n" }
+
 const train_all = "train logs --phrases phrases --hold-back 0"
 
 const full_tree = """
@@ -158,7 +160,8 @@ test "the options' defaults are those in README.md" with scenarios {
 
     options = "--max-depth 4 --min-leaf 2 --hold-back 20 --seed 1"
     report = run_command("train unique --phrases phrases {options}").stdout
-    expect run_command("train unique --phrases phrases") == CommandResult { stdout: report }
+    expect run_command("train unique --phrases phrases")
+      == CommandResult { stdout: report, stderr: warning("door sensor timeout") }
   })
 }
 
@@ -419,6 +422,94 @@ test "train still uses a labelled log with no events" with scenarios {
 
         """,
     }
+  })
+}
+
+test "train warns of a misspelt phrase, and still prints and saves the tree" with scenarios {
+  with_small_depot("line voltage dpi\npantograph arc\n", () => {
+    expect run_command("{train_all} --save tree") == CommandResult {
+      stdout: """
+        Trained on 4 logs, with 0 held back.
+
+        if "pantograph arc" <= 0:
+            -> door jam (2 logs: 2 door jam)
+        else ("pantograph arc" > 0):
+            -> iced wire (2 logs: 2 iced wire)
+
+        No logs were held back, so there's no score.
+
+        """,
+      stderr: warning("line voltage dpi"),
+    }
+
+    expect saved.decode(read_file("tree") else "").phrases == ["line voltage dpi", "pantograph arc"]
+  })
+}
+
+test "a phrase that's only in a label is warned of, and one that's just unused isn't"
+    with scenarios {
+  with_small_depot("pantograph arc\niced wire\n", () => {
+    expect run_command("{train_all} --max-depth 0") == CommandResult {
+      stdout: """
+        Trained on 4 logs, with 0 held back.
+
+        -> door jam (4 logs: 2 door jam, 2 iced wire)
+
+        No logs were held back, so there's no score.
+
+        """,
+      stderr: warning("iced wire"),
+    }
+  })
+}
+
+test "a warning shows the whole phrase, as the rules do" with scenarios {
+  phrase =
+    each("a\u{1b}[2Jb", "a\tb", "a\u{202e}b", "a\u{2028}b", "a\u{85}b", `"é\"`, "ab".repeat(600))
+  with_small_depot(phrase, () => {
+    stderr = run_command(train_all).stderr
+    for number in [1, 2] {
+      write_file("logs/{number}", "07:00 {phrase}\nfault: iced wire")
+    }
+
+    rule = run_command(train_all).stdout.lines()[2]
+    expect stderr == warning(rule.trim_prefix(`if "`).trim_suffix(`" <= 0:`))
+  })
+}
+
+test "there are warnings only if a tree is grown, even one that can't be saved" with scenarios {
+  with_small_depot("dpi\n", () => {
+    expect run_command("{train_all} --save gone/tree") == CommandResult {
+      exit_code: 1,
+      stderr: warning("dpi") + refused("gone/tree: no such file or folder").stderr,
+    }
+
+    expect run_command("{train_all} --min-leaf 5")
+      == refused("can't train on 4 logs, with 0 held back, since --min-leaf is 5")
+    write_file("logs/5", "")
+    expect run_command(train_all) == refused(`logs/5: there's no "fault: NAME" line`)
+  })
+}
+
+test "the warnings name the phrases that no event has, in order, whatever is held back" (
+  logs: DrawnLogs,
+  percent: Percent,
+  seed: u64,
+  depth: Few,
+) with scenarios {
+  // The last two are only in a label and in a timestamp.
+  with_small_depot("timeout\nrare\narc\nf0\n06", () => {
+    for number, log in logs { write_log("all/{number}", log) }
+    write_file("all/rare", "06:00 rarely\nfault: f0")
+
+    var expected = ""
+    if logs.all(log => log.timeouts == 0) { expected.add(warning("timeout")) }
+    if logs.all(log => log.arcs == 0) { expected.add(warning("arc")) }
+
+    options = "--min-leaf 1 --max-depth {depth} --hold-back {percent} --seed {seed}"
+    outcome = run_command("train all --phrases phrases {options}")
+    expect outcome.stderr == expected + warning("f0") + warning("06")
+    expect outcome.exit_code == 0
   })
 }
 

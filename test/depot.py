@@ -131,9 +131,12 @@ for percent, seed in [(0, 1), (20, 1), (55, 7), (99, 2)]:
 
     expected = (f"Trained on {len(training):,} logs, with {len(held_back):,} held back.\n\n"
                 f"{grow(training, [], leaves)}\n{score(held_back, leaves)}")
-    report, _ = run("train", "logs", "--phrases", "phrases", "--save", "tree", *options,
-                    "--max-depth", str(MAX_DEPTH), "--min-leaf", str(MIN_LEAF))
+    report, warnings = run("train", "logs", "--phrases", "phrases", "--save", "tree", *options,
+                           "--max-depth", str(MAX_DEPTH), "--min-leaf", str(MIN_LEAF))
     assert report == expected, f"{options}:\n{report}\nexpected:\n{expected}"
+    assert warnings == "".join(f'fault-tree: warning: "{phrase}" occurs in no log\n'
+                               for at, phrase in enumerate(PHRASES)
+                               if not any(counts[at] for _, counts, _ in logs)), warnings
 
     answers, refusals = run("predict", "tree", *(name for name, _, _ in logs), exit_code=1)
     expected = "".join(answer(log, leaves) for log in logs if log[0] not in eventless)

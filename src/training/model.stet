@@ -8,6 +8,13 @@ import ./tree { Leaf, Node, leaf_for }
 
 pub data LabelledLog { counts: Frozen<List<Size>>, fault: Text }
 
+// Returns the positions of the phrases that occur in none of the logs, in order.
+pub fn absent_phrases(phrase_count: Size, logs: [LabelledLog]) -> List<Int> {
+  List
+    .filled_by(phrase_count, phrase => phrase)
+    .filter(phrase => logs.all(log => log.counts[phrase] == 0))
+}
+
 // A tie in a leaf goes to the fault that's listed first, so that has to be the first by name.
 pub data Model { phrases: List<Text>, faults: List<Text>, root: Node }
   where root.fits(Shape { phrase_count: phrases.size, fault_count: faults.size }),

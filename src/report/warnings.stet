@@ -1,0 +1,9 @@
+// Writes what's worth knowing about the input, though a tree could still be grown from it.
+pub module
+
+import training/model { Model }
+import ./wording { phrase_name }
+
+pub fn absent_phrase(model: Model, phrase: Size) -> Text {
+  "warning: {phrase_name(model, phrase)} occurs in no log"
+}
