@@ -74,7 +74,9 @@ These hold for any phrases, events and labels, whenever the program gives an ans
 - Dividing the logs puts each in either the training share or the held-back share, at the size asked for. That the draw is fair is only tested.
 - The score has one row for each fault among the held-back logs. A row has the number of those logs, and how many of them the tree gets right. The rows add up to all the held-back logs, and all the right answers.
 - `train` grows the tree from exactly the logs that weren't held back, within the limits that it was given, and scores it on exactly the others. Any tree that it saves or writes as rules is that one. It trains nothing if it fails to read a log.
+- Whenever `train` grows a tree, and only then, it warns once of each phrase whose count is 0 in all the logs, held back or not, and of no other. The warnings are in the order of the phrases.
 - `predict` follows the saved tree, with the counts of that tree's phrases in the log that it has just read.
+- `predict` never names a fault for a log in which it found no events. Telling events from blank lines and labels is only tested.
 - A tree's saved form reads back as the same tree.
 
 The proofs begin at the phrases, events and labels that were parsed, and end at the values that are turned into text or handed over to be saved.
@@ -88,7 +90,8 @@ The proofs begin at the phrases, events and labels that were parsed, and end at 
 
 - Finding the logs in a folder, and reading each just once even if links lead to it. A copy of a log counts as another log, so one may be trained on and the other scored.
 - Parsing logs, the phrases file and the command line.
-- The printed text, including the score's overall line and its percentages. For 3,000 logs and four held-back shares, the rules, the score and every prediction are compared with a separate version in exact fractions.
+- The printed text, including the score's overall line and its percentages. For 3,000 logs and four held-back shares, the rules, the score, the warnings and every prediction are compared with a separate version in exact fractions.
+- That `predict` answers for every well-formed log that has an event, and gives no warnings.
 - That `--save` never writes over an input or into the logs folder, even through a link.
 - That a crash or a full disk during a save leaves the old tree or the new one.
 

@@ -38,6 +38,8 @@ claim before evidence.text(_, _, _) {
   last inputs.read_log(_, _, _) returned counted and counted.has_events
 }
 
+claim never uses warn except [warn_of_absent_phrases]
+
 fn print(text: Str) {
   io.with_stdout(add => add(text)) catch e { fail refusal("the output is incomplete: {e.text()}") }
 }
@@ -64,11 +66,19 @@ fn save(trained: Model, destination: Path) {
   io.save(destination, contents) catch e { fail refusal(e.unquoted()) }
 }
 
+// This doesn't go through `io.report`, which would cut a long phrase short.
+fn warn(trained: Model, phrase: Size) {
+  io.print_error("fault-tree: {warnings.absent_phrase(trained, phrase)}")
+}
+
 fn warn_of_absent_phrases(trained: Model, logs: [LabelledLog]) {
-  for phrase in model.absent_phrases(trained.phrases.size, logs) {
-    // A line of the log would cut a long phrase short.
-    io.print_error("fault-tree: {warnings.absent_phrase(trained, phrase)}")
+  claim warn.calls.size == model.absent_phrases(trained.phrases.size, logs).size
+  claim before warn(named, phrase) {
+    named == trained
+      and model.absent_phrases(trained.phrases.size, logs).get(warn.calls.size) == phrase
   }
+
+  for phrase in model.absent_phrases(trained.phrases.size, logs) { warn(trained, phrase) }
 }
 
 fn train(folder: Path, options: Train) {
@@ -113,6 +123,14 @@ fn train(folder: Path, options: Train) {
   }
 
   claim if succeeds { rules.text called and scores.text called }
+
+  // Whenever a tree is grown, and only then, its phrases are looked for in all the logs.
+  claim after model.train(_, _, _, _) returned _ { warn_of_absent_phrases called }
+  claim before warn_of_absent_phrases(checked, logs) {
+    not warn_of_absent_phrases called
+      and (any model.train(_, _, _, _) returned grown { checked == grown })
+      and any inputs.read_labelled_logs(_, _) returned all_logs { logs == all_logs }
+  }
 
   if options.save is some(file) {
     check_destination(file.path(), folder, options.phrases.path())

@@ -10,6 +10,13 @@ pub data LabelledLog { counts: Frozen<List<Size>>, fault: Text }
 
 // Returns the positions of the phrases that occur in none of the logs, in order.
 pub fn absent_phrases(phrase_count: Size, logs: [LabelledLog]) -> List<Int> {
+  claim every phrase: Int {
+    result.has(phrase)
+      == (0 <= phrase < phrase_count and every log in logs { log.counts.value.get(phrase) == 0 })
+  }
+
+  claim every i in 1..result.size { result[i - 1] < result[i] }
+
   List
     .filled_by(phrase_count, phrase => phrase)
     .filter(phrase => logs.all(log => log.counts[phrase] == 0))
