@@ -38,6 +38,7 @@ claim before evidence.text(_, _, _) {
   last inputs.read_log(_, _, _) returned counted and counted.has_events
 }
 
+// Every warning comes from the one function whose claims say which are due.
 claim never uses warn except [warn_of_absent_phrases]
 
 fn print(text: Str) {
