@@ -513,6 +513,70 @@ test "the warnings name the phrases that no event has, in order, whatever is hel
   })
 }
 
+const timeout = "07:01 door sensor timeout\n"
+const heat = "07:02 axle temperature high\n"
+
+// Each run is a number of logs in a row that have the same events and fault.
+fn with_bearing_depot(runs: [(Size, Text, Str)], scene: fn()) {
+  with_files([("phrases", "door sensor timeout\naxle temperature high\n")], () => {
+    var number = 0
+    for (size, events, fault) in runs {
+      for _ in 0..size {
+        number += 1
+        write_file("logs/{number.zero_pad(2)}", "07:00 departed\n{events}fault: {fault}\n")
+      }
+    }
+
+    scene()
+  })
+}
+
+fn with_twenty_logs(scene: fn()) {
+  runs: List<(Size, Text, Str)> = [
+    (4, timeout, "door jam"),
+    (5, timeout + heat, "door jam"),
+    (1, "", "door jam"),
+    (1, "", "air leak"),
+    (1, heat, "air leak"),
+    (2, "", "air leak"),
+    (1, timeout, "air leak"),
+    (1, "", "air leak"),
+    (1, heat, "hot bearing"),
+    (1, timeout + heat + heat, "hot bearing"),
+    (1, heat, "hot bearing"),
+    (1, timeout + heat, "hot bearing"),
+  ]
+  with_bearing_depot(runs, scene)
+}
+
+test "the score says what each fault was taken for" with scenarios {
+  with_twenty_logs(() => {
+    expect run_command("train logs --phrases phrases --hold-back 50") == CommandResult {
+      stdout: """
+        Trained on 10 logs, with 10 held back.
+
+        if "door sensor timeout" <= 0:
+            -> air leak (4 logs: 3 air leak, 1 hot bearing)
+        else ("door sensor timeout" > 0):
+            if "axle temperature high" <= 0:
+                -> door jam (2 logs: 2 door jam)
+            else ("axle temperature high" > 0):
+                -> door jam (4 logs: 3 door jam, 1 hot bearing)
+
+        Score on the held-back logs: 6 of 10 right (60%)
+            air leak: 2 of 3 right (66%)
+                1 taken for door jam
+            door jam: 4 of 5 right (80%)
+                1 taken for air leak
+            hot bearing: 0 of 2 right (0%)
+                1 taken for air leak
+                1 taken for door jam
+
+        """,
+    }
+  })
+}
+
 test "predict refuses a damaged tree" with scenarios {
   with_saved_tree(() => {
     write_file("damaged", (read_file("tree") else "").replace(`"phrase":0`, `"phrase":2`))

@@ -94,12 +94,20 @@ def share(logs, leaves):
     return f"{right:,} of {len(logs):,} right ({right * 100 // len(logs)}%)\n"
 
 
+def row(fault, logs, leaves):
+    own = [log for log in logs if log[2] == fault]
+    answers = Counter(leaf_for(counts, leaves)[1] for _, counts, _ in own)
+    return f"    {fault}: {share(own, leaves)}" + "".join(
+        f"        {count:,} taken for {other}\n"
+        for other, count in sorted(answers.items(), key=lambda pair: (-pair[1], pair[0]))
+        if other != fault)
+
+
 def score(logs, leaves):
     if not logs:
         return "No logs were held back, so there's no score.\n"
     return f"Score on the held-back logs: {share(logs, leaves)}" + "".join(
-        f"    {fault}: {share([log for log in logs if log[2] == fault], leaves)}"
-        for fault in sorted({log[2] for log in logs}))
+        row(fault, logs, leaves) for fault in sorted({log[2] for log in logs}))
 
 
 def run(*arguments, exit_code=0):

@@ -20,27 +20,64 @@ pub fn divide(logs: [LabelledLog], percent: Percent, seed: u64) -> Division {
   Division { training, held_back }
 }
 
+// Some logs of one fault that were all taken for the same other fault.
+pub data Mistake { taken_for: Text, logs: Size }
+
 // How the held-back logs that have one fault were judged.
-pub data FaultScore { fault: Text, right: Size, total: Size }
+pub data FaultScore { fault: Text, right: Size, total: Size, mistakes: List<Mistake> }
 
 spec fn right_among(logs: [LabelledLog], model: Model) -> Int {
   logs.count(log => model.predicts(log.counts.value, log.fault))
 }
 
+// Each other fault that the logs are taken for is listed, with the number of those logs. The most
+// logs come first, and ties go by name.
+spec fn are_mistakes_of(
+  mistakes: [Mistake],
+  fault: Text,
+  model: Model,
+  logs: [LabelledLog],
+) -> Bool {
+  (every mistake in mistakes {
+    mistake.taken_for != fault
+      and mistake.logs > 0
+      and mistake.logs == logs.count(log => model.predicts(log.counts.value, mistake.taken_for))
+  })
+    and every i in 1..mistakes.size {
+      mistakes[i - 1].logs > mistakes[i].logs
+        or (mistakes[i - 1].logs == mistakes[i].logs
+          and mistakes[i - 1].taken_for < mistakes[i].taken_for)
+    }
+}
+
 spec fn is_row_of(row: FaultScore, model: Model, logs: [LabelledLog]) -> Bool {
   row.total == logs.count(log => log.fault == row.fault)
     and row.right == right_among(logs.filter(log => log.fault == row.fault), model)
+    and are_mistakes_of(row.mistakes, row.fault, model, logs.filter(log => log.fault == row.fault))
 }
 
-fn count_right(model: Model, logs: [LabelledLog]) -> Size {
-  claim result == right_among(logs, model)
+fn mistakes_in(answers: [Text], fault: Text) -> List<Mistake> {
+  answers
+    .filter(answer => answer != fault)
+    .group_by(answer => answer)
+    .map((taken_for, group) => Mistake { taken_for, logs: group.size })
+    .sorted_by(mistake => (-mistake.logs, mistake.taken_for[..]))
+}
 
-  var right: Size = 0
-  for log in logs {
-    if model.likeliest_fault(log.counts.value) == log.fault { right += 1 }
+fn score_fault(model: Model, fault: Text, logs: [LabelledLog]) -> FaultScore {
+  proved require every log in logs { log.fault == fault }
+  claim result.fault == fault and result.total == logs.size
+  claim result.right == right_among(logs, model)
+  claim are_mistakes_of(result.mistakes, fault, model, logs)
+  claim result.right + result.mistakes.sum(mistake => mistake.logs) == result.total
+
+  answers: List<Text> = logs.map(log => copy model.likeliest_fault(log.counts.value))
+  FaultScore {
+    fault,
+    right: answers.count(answer => answer == fault),
+    total: logs.size,
+    mistakes: mistakes_in(answers, fault),
   }
-
-  right
 }
 
 // Returns a row for each fault that the logs have, in sorted order, even one that the model never
@@ -57,6 +94,11 @@ pub fn score(model: Model, logs: [LabelledLog]) -> List<FaultScore> {
   claim result.sum(row => row.total) == logs.size
   claim result.sum(row => row.right) == right_among(logs, model)
 
+  // Each log is either right or in one of its fault's mistakes.
+  claim every row in result {
+    row.right + row.mistakes.sum(mistake => mistake.logs) == row.total
+  }
+
   // A share is never over 100%, and never of no logs.
   claim every row in result { row.right <= row.total and row.total > 0 }
 
@@ -68,9 +110,11 @@ pub fn score(model: Model, logs: [LabelledLog]) -> List<FaultScore> {
       row.fault == entries[i].key
         and row.total == entries[i].value.size
         and row.right == right_among(entries[i].value, model)
+        and are_mistakes_of(row.mistakes, row.fault, model, entries[i].value)
+        and row.right + row.mistakes.sum(mistake => mistake.logs) == row.total
     }
 
-    rows.push(FaultScore { fault, right: count_right(model, group), total: group.size })
+    rows.push(score_fault(model, fault, group))
   }
 
   // Adding up the rows is adding up the logs, a group at a time.

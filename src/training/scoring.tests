@@ -41,10 +41,19 @@ test "every log is about as likely to be held back as any other" {
 test "each fault is scored, and one that was never trained on is always wrong" {
   trained = models.train(["arc"], [log(0, "door"), log(3, "ice")], 1, 1)
   held_back = [log(5, "ice"), log(0, "door"), log(0, "ice"), log(1, "ice"), log(0, "brake")]
+  one_door = Mistake { taken_for: "door", logs: 1 }
   expect score(trained, held_back) == [
-    FaultScore { fault: "brake", right: 0, total: 1 },
-    FaultScore { fault: "door", right: 1, total: 1 },
-    FaultScore { fault: "ice", right: 2, total: 3 },
+    FaultScore { fault: "brake", right: 0, total: 1, mistakes: [one_door] },
+    FaultScore { fault: "door", right: 1, total: 1, mistakes: [] },
+    FaultScore { fault: "ice", right: 2, total: 3, mistakes: [one_door] },
+  ]
+}
+
+test "the mistake with the most logs comes first, and ties go by name" {
+  expect mistakes_in(["ice", "door", "worn", "air", "worn", "door", "door"], "door") == [
+    Mistake { taken_for: "worn", logs: 2 },
+    Mistake { taken_for: "air", logs: 1 },
+    Mistake { taken_for: "ice", logs: 1 },
   ]
 }
 
@@ -66,9 +75,19 @@ test "the score is the one that the plain version gives" (logs: List<SmallLog>, 
   var expected = List<FaultScore>()
   for fault, name in fault_names {
     judged = plain.small_examples(held_back).filter(log => log.fault == fault)
-    right = judged.count(log => plain.likeliest_fault(examples, max_depth, log) == fault)
+    answers = judged.map(log => plain.likeliest_fault(examples, max_depth, log))
+    right = answers.count(answer => answer == fault)
+    var mistakes = List<Mistake>()
+    for size in reverse 1..=judged.size {
+      for other, taken_for in fault_names {
+        if other != fault and answers.count(answer => answer == other) == size {
+          mistakes.push(Mistake { taken_for, logs: size })
+        }
+      }
+    }
+
     if not judged.is_empty() {
-      expected.push(FaultScore { fault: name, right, total: judged.size })
+      expected.push(FaultScore { fault: name, right, total: judged.size, mistakes })
     }
   }
 
