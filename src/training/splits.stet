@@ -77,19 +77,27 @@ pub spec fn is_best(logs: [Example], chosen: Split?, shape: Shape, min_leaf: Lea
 
 // For each side of a split, the sum of its squared fault counts divided by its size, added up.
 // Among splits of the same logs, the greater purity is the greater Gini gain. It's an exact
-// fraction because rounding would break ties at random. The products fit for up to 2^26 logs.
+// fraction because rounding would break ties at random.
 data Purity { numerator: i128, denominator: i128 }
 
+// The whole parts are compared first, which leaves only the remainders to be multiplied. Those
+// products fit for up to 2^26 logs that each count 100 times.
 fn Purity.exceeds(self, other: Purity) -> Bool {
+  require @denominator > 0, other.denominator > 0, @numerator >= 0, other.numerator >= 0
   claim result == is_above(exact(self), exact(other))
 
-  @numerator * other.denominator > other.numerator * @denominator
+  whole = @numerator / @denominator
+  other_whole = other.numerator / other.denominator
+  if whole != other_whole { return whole > other_whole }
+
+  (@numerator % @denominator) * other.denominator
+    > (other.numerator % other.denominator) * @denominator
 }
 
-fn sum_of_squares(mix: Mix) -> Int {
+fn sum_of_squares(mix: Mix) -> i128 {
   claim result == squares(mix)
 
-  mix.sum(logs => logs * logs)
+  mix.sum(logs => i128(logs) * logs)
 }
 
 fn purity_of(low: Mix, low_size: Int, high: Mix, high_size: Int) -> Purity {
@@ -99,7 +107,7 @@ fn purity_of(low: Mix, low_size: Int, high: Mix, high_size: Int) -> Purity {
   )
 
   Purity {
-    numerator: i128(sum_of_squares(low)) * high_size + i128(sum_of_squares(high)) * low_size,
+    numerator: sum_of_squares(low) * high_size + sum_of_squares(high) * low_size,
     denominator: i128(low_size) * high_size,
   }
 }

@@ -37,11 +37,27 @@ test "there's no split when nothing is gained" {
   expect best_split([], one_phrase, 1) is none
 }
 
-test "purities are told apart by one log in 2^26" {
-  half = 1 << 25
+test "purities are told apart by one log in 2^26, or in 100 times as many" {
+  half = each(1, 100) * (1 << 25)
   perfect = purity_of([half, 0], half, [0, half], half)
   nearly = purity_of([half, 1], half + 1, [0, half - 1], half - 1)
   expect perfect.exceeds(nearly) and not nearly.exceeds(perfect) and not perfect.exceeds(perfect)
+}
+
+test "small purities are ranked as their cross products are" (a: u16, b: u8, c: u16, d: u8) {
+  (first, second) = (Int(b) + 1, Int(d) + 1)
+  expect Purity { numerator: a, denominator: first }.exceeds(Purity {
+    numerator: c,
+    denominator: second,
+  }) == (a * second > c * first)
+}
+
+test "the greatest remainders of 100 times 2^26 logs can be compared" {
+  half = i128(100 * (1 << 25))
+  denominator = half * half
+  purity = Purity { numerator: 2 * half * denominator - 1, denominator }
+  less = Purity { numerator: purity.numerator - 1, denominator }
+  expect purity.exceeds(less) and not less.exceeds(purity) and not purity.exceeds(purity)
 }
 
 test "the split is the one that the plain version finds" (logs: List<SmallLog>) {
