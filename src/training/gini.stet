@@ -1,7 +1,7 @@
 // The textbook definition of Gini gain, in exact fractions. Only claims use it.
 pub module
 
-import ./examples { Example, with_fault }
+import ./examples { Example, weight_of, weight_with }
 
 pub spec data Fraction { numerator: Int, denominator: Int }
 
@@ -24,13 +24,14 @@ pub spec fn is_above(a: Fraction, b: Fraction) -> Bool {
 }
 
 // All that impurity depends on: the number of logs, and the sum of each fault's count squared.
+// In both, a log counts as many times as its weight.
 pub spec data Group { size: Int, squares: Int }
 
 pub spec fn group(logs: [Example], fault_count: Int) -> Group {
   Group {
-    size: logs.size,
+    size: weight_of(logs),
     squares: range_list(0, fault_count)
-      .sum(fault => with_fault(logs, fault) * with_fault(logs, fault)),
+      .sum(fault => weight_with(logs, fault) * weight_with(logs, fault)),
   }
 }
 

@@ -85,6 +85,7 @@ fn examples_of(logs: [LabelledLog], faults: [Text]) -> List<Example> {
   logs.map(log => Example {
     counts: log.counts,
     fault: faults.find(log.fault) else panic("every log's fault is listed"),
+    weight: 1,
   })
 }
 

@@ -1,5 +1,6 @@
 // Small generated logs, and a slow version of training that's written from the spec's words alone.
-import ./examples { Example, Shape }
+import big
+import ./examples { Example, Shape, Weight }
 
 // So few values make ties common.
 pub type Small = Int where 0 <= it <= 3
@@ -7,39 +8,63 @@ pub type SmallLog = ([Small; 3], Small)
 
 pub const small_shape = Shape { phrase_count: 3, fault_count: 4 }
 
-pub fn example(counts: [Size], fault: Size) -> Example {
-  Example { counts: Frozen.of(copy counts), fault }
+pub fn example(counts: [Size], fault: Size, weight: Weight = 1) -> Example {
+  Example { counts: Frozen.of(copy counts), fault, weight }
 }
 
-pub fn small_examples(logs: [SmallLog]) -> List<Example> {
-  logs.map(((counts, fault)) => example([counts[0], counts[1], counts[2]], fault))
+// A weight for each fault.
+pub type SmallWeights = [Weight; 4]
+
+pub const unweighted: SmallWeights = [1, 1, 1, 1]
+
+pub fn small_examples(logs: [SmallLog], weights: SmallWeights = unweighted) -> List<Example> {
+  logs.map(((counts, fault)) => example([counts[0], counts[1], counts[2]], fault, weights[fault]))
 }
 
-fn impurity(logs: [Example]) -> F64 {
-  var total = 1.0
+fn weight(logs: [Example]) -> Int { logs.sum(log => log.weight) }
+
+fn fault_weight(logs: [Example], fault: Int) -> Int {
+  weight(logs.filter(log => log.fault == fault))
+}
+
+// Weights bring gains too close together for floats.
+data Ratio { top: big.Integer, bottom: big.Integer }
+
+fn ratio(top: Int, bottom: Int) -> Ratio {
+  Ratio { top: big.Integer.from_int(top), bottom: big.Integer.from_int(bottom) }
+}
+
+fn minus(a: Ratio, b: Ratio) -> Ratio {
+  Ratio { top: a.top.mul(b.bottom).sub(b.top.mul(a.bottom)), bottom: a.bottom.mul(b.bottom) }
+}
+
+fn times(a: Ratio, b: Ratio) -> Ratio {
+  Ratio { top: a.top.mul(b.top), bottom: a.bottom.mul(b.bottom) }
+}
+
+fn impurity(logs: [Example]) -> Ratio {
+  var total = ratio(1, 1)
   for fault in 0..4 {
-    share = F64(logs.count(log => log.fault == fault)) / F64(logs.size)
-    total -= share * share
+    share = ratio(fault_weight(logs, fault), weight(logs))
+    total = minus(total, times(share, share))
   }
 
   total
 }
 
-// This is far above the rounding error, and far below the gap between two gains of a few logs.
-const same_gain = 1e-13
-
 // Returns the phrase and the threshold.
 pub fn best_split(logs: [Example], min_leaf: Int) -> (Size, Size)? {
-  var best: (Size, Size)? = none, best_gain = 0.0
+  var best: (Size, Size)? = none, best_gain = ratio(0, 1)
   for phrase in 0..3 {
     for threshold in 0..=3 {
       low = logs.filter(log => log.counts[phrase] <= threshold)
       high = logs.filter(log => log.counts[phrase] > threshold)
       if low.size < min_leaf or high.size < min_leaf { continue }
 
-      remaining = F64(low.size) * impurity(low) + F64(high.size) * impurity(high)
-      gain = impurity(logs) - remaining / F64(logs.size)
-      if gain > best_gain + same_gain {
+      low_part = times(ratio(weight(low), weight(logs)), impurity(low))
+      high_part = times(ratio(weight(high), weight(logs)), impurity(high))
+      gain = minus(minus(impurity(logs), low_part), high_part)
+      if minus(gain, best_gain).top.sign() > 0 {
         best = (phrase, threshold)
         best_gain = gain
       }

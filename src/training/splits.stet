@@ -4,7 +4,9 @@ pub module
 part proofs/splits
 
 import json { Json }
-import ./examples { Example, Mix, Shape, is_mix_of, mix_of, with_fault }
+import ./examples {
+  Example, Shape, Weight, WeightedMix, is_weighted_mix_of, weight_of, weight_with, weighted_mix_of,
+}
 import ./gini { Fraction, fraction, group, is_above }
 
 // A log goes to the low side if the phrase occurs in it at most `threshold` times.
@@ -32,6 +34,7 @@ pub spec fn high_side(logs: [Example], split: Split) -> [Example] {
 pub proof fn sides_hold_the_logs(logs: [Example], split: Split) {
   claim is_permutation(low_side(logs, split) + high_side(logs, split), logs)
   claim low_side(logs, split).size + high_side(logs, split).size == logs.size
+  claim weight_of(low_side(logs, split)) + weight_of(high_side(logs, split)) == weight_of(logs)
 }
 
 pub spec fn is_allowed(logs: [Example], split: Split, shape: Shape, min_leaf: LeafSize) -> Bool {
@@ -75,7 +78,7 @@ pub spec fn is_best(logs: [Example], chosen: Split?, shape: Shape, min_leaf: Lea
     }
 }
 
-// For each side of a split, the sum of its squared fault counts divided by its size, added up.
+// For each side of a split, the sum of its faults' squared weights divided by its weight, added up.
 // Among splits of the same logs, the greater purity is the greater Gini gain. It's an exact
 // fraction because rounding would break ties at random.
 data Purity { numerator: i128, denominator: i128 }
@@ -94,32 +97,36 @@ fn Purity.exceeds(self, other: Purity) -> Bool {
     > (other.numerator % other.denominator) * @denominator
 }
 
-fn sum_of_squares(mix: Mix) -> i128 {
+fn sum_of_squares(mix: WeightedMix) -> i128 {
   claim result == squares(mix)
 
-  mix.sum(logs => i128(logs) * logs)
+  mix.sum(weight => i128(weight) * weight)
 }
 
-fn purity_of(low: Mix, low_size: Int, high: Mix, high_size: Int) -> Purity {
+fn purity_of(low: WeightedMix, low_weight: Int, high: WeightedMix, high_weight: Int) -> Purity {
   claim exact(result) == gini.purity(
-    gini.Group { size: low_size, squares: squares(low) },
-    gini.Group { size: high_size, squares: squares(high) },
+    gini.Group { size: low_weight, squares: squares(low) },
+    gini.Group { size: high_weight, squares: squares(high) },
   )
 
   Purity {
-    numerator: sum_of_squares(low) * high_size + sum_of_squares(high) * low_size,
-    denominator: i128(low_size) * high_size,
+    numerator: sum_of_squares(low) * high_weight + sum_of_squares(high) * low_weight,
+    denominator: i128(low_weight) * high_weight,
   }
 }
 
 // What one phrase's splits need to know of a log.
-data Point { count: Size, fault: Size }
+data Point { count: Size, fault: Size, weight: Weight }
 
 fn sorted_points(examples: [Example], phrase: Size) -> List<Point> {
   claim are_points_of(result, examples, phrase)
 
-  var points =
-    examples.map(example => Point { count: example.counts[phrase], fault: example.fault })
+  var points = examples.map(example => Point {
+    count: example.counts[phrase],
+    fault: example.fault,
+    weight: example.weight,
+  })
+
   prove points == examples.map(log => point_of(log, phrase))
   points.sort_by_int(point => point.count)
   points
@@ -132,11 +139,13 @@ data Candidate { split: Split, purity: Purity }
 fn candidates(
   examples: [Example],
   shape: Shape,
-  whole: Mix,
+  whole: WeightedMix,
   phrase: Size,
   min_leaf: LeafSize,
 ) -> List<Candidate> {
-  proved require phrase < shape.phrase_count and is_mix_of(whole, examples, shape.fault_count)
+  proved require whole.sum() == weight_of(examples)
+  proved require phrase < shape.phrase_count
+    and is_weighted_mix_of(whole, examples, shape.fault_count)
   claim every candidate in result {
     candidate.split.phrase == phrase and is_measured(candidate, examples, shape, min_leaf)
   }
@@ -153,11 +162,14 @@ fn candidates(
 
   points = sorted_points(examples, phrase)
   var found = List<Candidate>()
-  var low: Mix = List.filled(whole.size, 0), high = copy whole
+  var low: WeightedMix = List.filled(whole.size, 0), high = copy whole
+  var low_weight = 0
+  whole_weight = whole.sum()
   proof sweep_starts(points, examples, phrase, shape, whole, low, min_leaf)
   for at, point in points {
     // The mixes are those on each side of this point, and every threshold below it is dealt with.
     invariant are_mixes_at(low, high, points, at, shape)
+    invariant low_weight == points[..at].sum(each => each.weight)
     invariant covers_up_to(found, points, at, examples, phrase, shape, min_leaf)
     invariant every candidate in found {
       at == points.size or candidate.split.threshold < points[at].count
@@ -166,13 +178,14 @@ fn candidates(
     spec low_before = low
     spec high_before = high
     spec found_before = found
-    low[point.fault] += 1
-    high[point.fault] -= 1
+    low[point.fault] += point.weight
+    high[point.fault] -= point.weight
+    low_weight += point.weight
     proof mixes_advance(low_before, high_before, low, high, points, at, shape)
     low_size = at + 1
     high_size = points.size - low_size
     if low_size >= min_leaf and high_size >= min_leaf and point.count < points[at + 1].count {
-      purity = purity_of(low, low_size, high, high_size)
+      purity = purity_of(low, low_weight, high, whole_weight - low_weight)
       candidate = Candidate { split: Split { phrase, threshold: point.count }, purity }
       proof sides_at(points, at, examples, candidate.split, shape, low, high)
       found.push(candidate)
@@ -187,13 +200,13 @@ fn candidates(
   found
 }
 
-// Returns none if no split both gains something and leaves `min_leaf` logs on each side.
+// Returns none if no split both gains something and leaves `min_leaf` real logs on each side.
 pub fn best_split(examples: [Example], shape: Shape, min_leaf: LeafSize) -> Split? {
   claim is_best(examples, result, shape, min_leaf)
 
-  whole = mix_of(examples, shape.fault_count)
+  whole = weighted_mix_of(examples, shape.fault_count)
   var best: Split? = none
-  var to_beat = Purity { numerator: sum_of_squares(whole), denominator: examples.size }
+  var to_beat = Purity { numerator: sum_of_squares(whole), denominator: whole.sum() }
   for phrase in 0..shape.phrase_count {
     invariant is_leading(best, to_beat, examples, shape, min_leaf)
     invariant every rival: Split {

@@ -1,4 +1,4 @@
-import ./plain { SmallLog, example, small_examples, small_shape }
+import ./plain { SmallLog, SmallWeights, example, small_examples, small_shape, unweighted }
 
 const one_phrase = Shape { phrase_count: 1, fault_count: 2 }
 const two_phrases = Shape { phrase_count: 2, fault_count: 2 }
@@ -27,6 +27,16 @@ test "the best split that leaves enough logs on each side is chosen" {
   expect best_split(logs, one_phrase, 1) == Split { phrase: 0, threshold: 0 }
   expect best_split(logs, one_phrase, 2) == Split { phrase: 0, threshold: 1 }
   expect best_split(logs, one_phrase, 3) is none
+}
+
+test "a weight moves the split, but the smallest leaf is still in real logs" {
+  light = [example([0], 0), example([1], 1), example([2], 2)]
+  heavy = [example([0], 0), example([1], 1), example([2], 2, weight: 2)]
+  expect best_split(light, Shape { phrase_count: 1, fault_count: 3 }, 1)
+    == Split { phrase: 0, threshold: 0 }
+  expect best_split(heavy, Shape { phrase_count: 1, fault_count: 3 }, 1)
+    == Split { phrase: 0, threshold: 1 }
+  expect best_split([example([0], 0, weight: 9), example([1], 1, weight: 9)], one_phrase, 2) is none
 }
 
 test "there's no split when nothing is gained" {
@@ -60,8 +70,11 @@ test "the greatest remainders of 100 times 2^26 logs can be compared" {
   expect purity.exceeds(less) and not less.exceeds(purity) and not purity.exceeds(purity)
 }
 
-test "the split is the one that the plain version finds" (logs: List<SmallLog>) {
-  examples = small_examples(logs)
+test "the split is the one that the plain version finds" (
+  logs: List<SmallLog>,
+  weights: SmallWeights,
+) {
+  examples = small_examples(logs, each(unweighted, weights))
   min_leaf = each(1, 2, 3)
   found = best_split(examples, small_shape, min_leaf)
   expect found.map(split => (split.phrase, split.threshold)) == plain.best_split(examples, min_leaf)

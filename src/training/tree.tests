@@ -1,4 +1,4 @@
-import ./plain { SmallLog, example, small_examples, small_shape }
+import ./plain { SmallLog, SmallWeights, example, small_examples, small_shape, unweighted }
 
 fn text_of(node: Node) -> Text {
   match node {
@@ -36,8 +36,12 @@ test "the likeliest fault is the commonest, and the first of a tie" {
   expect Leaf { mix: [1, 3, 3] }.likeliest() == 1
 }
 
-test "the tree is the one that the plain version grows" (logs: List<SmallLog>, max_depth: u8) {
-  examples = small_examples(logs)
+test "the tree is the one that the plain version grows" (
+  logs: List<SmallLog>,
+  weights: SmallWeights,
+  max_depth: u8,
+) {
+  examples = small_examples(logs, each(unweighted, weights))
   min_leaf = each(1, 2, 3)
   if examples.size < min_leaf { return }
 

@@ -3,15 +3,19 @@ part of splits
 
 spec fn exact(purity: Purity) -> Fraction { fraction(purity.numerator, purity.denominator) }
 
-spec fn squares(mix: Mix) -> Int {
+spec fn squares(mix: WeightedMix) -> Int {
   opaque
-  mix.sum(logs => logs * logs)
+  mix.sum(weight => weight * weight)
 }
 
 // The sweep
 
 spec fn point_of(log: Example, phrase: Size) -> Point {
-  Point { count: log.counts.value.get(phrase) else 0, fault: log.fault }
+  Point { count: log.counts.value.get(phrase) else 0, fault: log.fault, weight: log.weight }
+}
+
+spec fn weight_for(point: Point, fault: Int) -> Int {
+  if point.fault == fault { point.weight } else { 0 }
 }
 
 spec fn are_points_of(points: [Point], logs: [Example], phrase: Size) -> Bool {
@@ -21,14 +25,20 @@ spec fn are_points_of(points: [Point], logs: [Example], phrase: Size) -> Bool {
 }
 
 // `low` is the mix of the first `at` points, and `high` that of the rest.
-spec fn are_mixes_at(low: Mix, high: Mix, points: [Point], at: Int, shape: Shape) -> Bool {
+spec fn are_mixes_at(
+  low: WeightedMix,
+  high: WeightedMix,
+  points: [Point],
+  at: Int,
+  shape: Shape,
+) -> Bool {
   opaque
   0 <= at <= points.size
     and low.size == shape.fault_count
     and high.size == shape.fault_count
     and every fault in 0..shape.fault_count {
-      low[fault] == points[..at].count(point => point.fault == fault)
-        and high[fault] == points[at..].count(point => point.fault == fault)
+      low[fault] == points[..at].sum(point => weight_for(point, fault))
+        and high[fault] == points[at..].sum(point => weight_for(point, fault))
     }
 }
 
@@ -81,16 +91,12 @@ spec fn is_passed(split: Split, points: [Point], at: Int) -> Bool {
   if points.get(at) is some(next) { split.threshold < next.count } else { true }
 }
 
-proof fn points_count_alike(
-  points: [Point],
-  logs: [Example],
-  phrase: Size,
-  of_point: fn(Point) -> Bool,
-  of_log: fn(Example) -> Bool,
-) {
+proof fn points_weigh_alike(points: [Point], logs: [Example], phrase: Size) {
   require is_permutation(points, logs.map(log => point_of(log, phrase)))
-  require every log in logs { of_log(log) == of_point(point_of(log, phrase)) }
-  claim points.count(of_point) == logs.count(of_log)
+  claim points.sum(point => point.weight) == weight_of(logs)
+  claim every fault: Int {
+    points.sum(point => weight_for(point, fault)) == weight_with(logs, fault)
+  }
 }
 
 proof fn sweep_starts(
@@ -98,25 +104,23 @@ proof fn sweep_starts(
   logs: [Example],
   phrase: Size,
   shape: Shape,
-  whole: Mix,
-  empty: Mix,
+  whole: WeightedMix,
+  empty: WeightedMix,
   min_leaf: LeafSize,
 ) {
-  require are_points_of(points, logs, phrase), is_mix_of(whole, logs, shape.fault_count)
+  require are_points_of(points, logs, phrase), is_weighted_mix_of(whole, logs, shape.fault_count)
   require empty.size == whole.size, every count in empty { count == 0 }
   claim are_mixes_at(empty, whole, points, 0, shape)
   claim covers_up_to([], points, 0, logs, phrase, shape, min_leaf)
 
-  prove every fault in 0..shape.fault_count {
-    points.count(point => point.fault == fault) == with_fault(logs, fault)
-  }
+  points_weigh_alike(points, logs, phrase)
 }
 
 proof fn mixes_advance(
-  low: Mix,
-  high: Mix,
-  next_low: Mix,
-  next_high: Mix,
+  low: WeightedMix,
+  high: WeightedMix,
+  next_low: WeightedMix,
+  next_high: WeightedMix,
   points: [Point],
   at: Int,
   shape: Shape,
@@ -124,11 +128,11 @@ proof fn mixes_advance(
   require are_mixes_at(low, high, points, at, shape), 0 <= at < points.size
   require next_low.size == low.size, next_high.size == high.size
   require every fault in 0..low.size {
-    next_low[fault] == low[fault] + Int(fault == points[at].fault)
+    next_low[fault] == low[fault] + weight_for(points[at], fault)
   }
 
   require every fault in 0..high.size {
-    next_high[fault] == high[fault] - Int(fault == points[at].fault)
+    next_high[fault] == high[fault] - weight_for(points[at], fault)
   }
 
   claim are_mixes_at(next_low, next_high, points, at + 1, shape)
@@ -167,41 +171,23 @@ proof fn sides_at(
   logs: [Example],
   split: Split,
   shape: Shape,
-  low: Mix,
-  high: Mix,
+  low: WeightedMix,
+  high: WeightedMix,
 ) {
   require are_points_of(points, logs, split.phrase), 0 <= at < points.size
   require points[at].count <= split.threshold, is_passed(split, points, at + 1)
   require are_mixes_at(low, high, points, at + 1, shape)
   claim group(low_side(logs, split), shape.fault_count)
-    == gini.Group { size: at + 1, squares: squares(low) }
-  claim group(high_side(logs, split), shape.fault_count)
-    == gini.Group { size: points.size - at - 1, squares: squares(high) }
+    == gini.Group { size: points[..at + 1].sum(point => point.weight), squares: squares(low) }
+  claim group(high_side(logs, split), shape.fault_count) == gini.Group {
+    size: weight_of(logs) - points[..at + 1].sum(point => point.weight),
+    squares: squares(high),
+  }
 
   cut_at(points, at + 1, logs, split)
-  prove every fault in 0..shape.fault_count {
-    low[fault] == with_fault(low_side(logs, split), fault)
-  } by {
-    points_count_alike(
-      points[..at + 1],
-      low_side(logs, split),
-      split.phrase,
-      point => point.fault == fault,
-      log => log.fault == fault,
-    )
-  }
-
-  prove every fault in 0..shape.fault_count {
-    high[fault] == with_fault(high_side(logs, split), fault)
-  } by {
-    points_count_alike(
-      points[at + 1..],
-      high_side(logs, split),
-      split.phrase,
-      point => point.fault == fault,
-      log => log.fault == fault,
-    )
-  }
+  points_weigh_alike(points[..at + 1], low_side(logs, split), split.phrase)
+  points_weigh_alike(points[at + 1..], high_side(logs, split), split.phrase)
+  sides_hold_the_logs(logs, split)
 }
 
 proof fn cover_grows(
@@ -213,8 +199,8 @@ proof fn cover_grows(
   phrase: Size,
   shape: Shape,
   min_leaf: LeafSize,
-  low: Mix,
-  high: Mix,
+  low: WeightedMix,
+  high: WeightedMix,
 ) {
   require are_points_of(points, logs, phrase), 0 <= at < points.size
   require are_mixes_at(low, high, points, at + 1, shape)
@@ -242,8 +228,8 @@ proof fn cover_stays(
   phrase: Size,
   shape: Shape,
   min_leaf: LeafSize,
-  low: Mix,
-  high: Mix,
+  low: WeightedMix,
+  high: WeightedMix,
 ) {
   require are_points_of(points, logs, phrase), 0 <= at < points.size
   require covers_up_to(found, points, at, logs, phrase, shape, min_leaf)
@@ -274,8 +260,8 @@ spec fn is_leading(
   min_leaf: LeafSize,
 ) -> Bool {
   opaque
-  split =
-    best else return exact(to_beat) == fraction(group(logs, shape.fault_count).squares, logs.size)
+  split = best
+    else return exact(to_beat) == fraction(group(logs, shape.fault_count).squares, weight_of(logs))
   is_worthwhile(logs, split, shape, min_leaf) and exact(to_beat) == purity_for(logs, split, shape)
 }
 
@@ -284,7 +270,7 @@ proof fn gain_and_purity(logs: [Example], split: Split, shape: Shape, min_leaf: 
   claim gain_of(logs, split, shape).denominator > 0
   claim is_above(gain_of(logs, split, shape), fraction(0, 1)) == is_above(
     purity_for(logs, split, shape),
-    fraction(group(logs, shape.fault_count).squares, logs.size),
+    fraction(group(logs, shape.fault_count).squares, weight_of(logs)),
   )
 
   sides_hold_the_logs(logs, split)
