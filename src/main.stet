@@ -92,7 +92,7 @@ fn train(folder: Path, options: Train) {
   }
 
   // The tree is grown from exactly the logs that weren't held back, within the options' limits.
-  claim before model.train(_, logs, max_depth, min_leaf) {
+  claim before model.train(_, logs, max_depth, min_leaf, _) {
     not model.train called
       and max_depth == options.max_depth
       and min_leaf == options.min_leaf
@@ -100,7 +100,7 @@ fn train(folder: Path, options: Train) {
   }
 
   // Its phrases are those that were counted, in the order of their file.
-  claim before model.train(phrases, _, _, _) {
+  claim before model.train(phrases, _, _, _, _) {
     (any inputs.read_phrases(_) returned listed { phrases == listed })
       and every inputs.read_labelled_logs(_, counter) returned _ { phrases == counter.phrases() }
   }
@@ -108,15 +108,15 @@ fn train(folder: Path, options: Train) {
   // It's scored on exactly the others, and is the tree that's saved and printed.
   claim before scoring.score(scored, logs) {
     (any scoring.divide(_, _, _) returned division { logs == division.held_back })
-      and any model.train(_, _, _, _) returned grown { scored == grown }
+      and any model.train(_, _, _, _, _) returned grown { scored == grown }
   }
 
   claim before save(kept, _) {
-    any model.train(_, _, _, _) returned grown { kept == grown }
+    any model.train(_, _, _, _, _) returned grown { kept == grown }
   }
 
   claim before rules.text(shown) {
-    any model.train(_, _, _, _) returned grown { shown == grown }
+    any model.train(_, _, _, _, _) returned grown { shown == grown }
   }
 
   claim before scores.text(rows) {
@@ -126,10 +126,10 @@ fn train(folder: Path, options: Train) {
   claim if succeeds { rules.text called and scores.text called }
 
   // Whenever a tree is grown, and only then, its phrases are looked for in all the logs.
-  claim after model.train(_, _, _, _) returned _ { warn_of_absent_phrases called }
+  claim after model.train(_, _, _, _, _) returned _ { warn_of_absent_phrases called }
   claim before warn_of_absent_phrases(checked, logs) {
     not warn_of_absent_phrases called
-      and (any model.train(_, _, _, _) returned grown { checked == grown })
+      and (any model.train(_, _, _, _, _) returned grown { checked == grown })
       and any inputs.read_labelled_logs(_, _) returned all_logs { logs == all_logs }
   }
 

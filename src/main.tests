@@ -577,6 +577,48 @@ test "the score says what each fault was taken for" with scenarios {
   })
 }
 
+test "a tree that was saved before there were weights gives the same answers" with scenarios {
+  old_tree = concat([
+    `{"phrases":["door sensor timeout","axle temperature high"],`,
+    `"faults":["air leak","door jam","hot bearing"],`,
+    `"root":{"type":"branch","split":{"phrase":0,"threshold":0},`,
+    `"low":{"type":"leaf","mix":[3,0,1]},"high":{"type":"leaf","mix":[0,5,1]}}}`,
+  ])
+  with_files([("new.log", "07:00 departed\n{timeout}{heat}{heat}")], () => {
+    write_file("old.json", old_tree)
+    expect run_command("predict old.json new.log") == CommandResult {
+      stdout: """
+        new.log: door jam
+            "door sensor timeout" occurs 1 time (> 0)
+            the leaf holds 6 logs: 5 door jam, 1 hot bearing
+
+        """,
+    }
+  })
+}
+
+test "a mix is in order of logs times weight and then of name, and shows the weights"
+    with scenarios {
+  names = `"phrases":["arc"],"faults":["a","b","c","d","e"],"weights":[1,2,1,100,7]`
+  with_files([("new", "07:00 departed")], () => {
+    write_file("tree", "\{{names},{`"root":{"type":"leaf","mix":[4,2,4,1,0]}`}}")
+    expect run_command("predict tree new").stdout
+      == "new: d\n    the leaf holds 11 logs: 1 d at weight 100, 4 a, 2 b at weight 2, 4 c\n"
+  })
+}
+
+test "predict refuses a tree whose weights are damaged" with scenarios {
+  (weights, problem) = each(
+    ("[1,1]", "there has to be one weight for each fault"),
+    ("[1,101,1]", `"weights[1]": must be 1 to 100`),
+  )
+  with_saved_tree(() => {
+    write_file("damaged", (read_file("tree") else "").replace("[1,1,1]", weights))
+    expect run_command("predict damaged stormy")
+      == refused("damaged: this isn't a saved tree: {problem}")
+  })
+}
+
 test "predict refuses a damaged tree" with scenarios {
   with_saved_tree(() => {
     write_file("damaged", (read_file("tree") else "").replace(`"phrase":0`, `"phrase":2`))

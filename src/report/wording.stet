@@ -10,10 +10,18 @@ internal fn phrase_name(model: Model, phrase: Size) -> Text { "\"{safe(model.phr
 
 internal fn likeliest_name(model: Model, leaf: Leaf) -> Text { safe(model.likeliest_in(leaf)) }
 
-// Lists the faults that the leaf holds, commonest first, as in "9 logs: 7 iced wire, 2 worn strip".
+fn share_text(model: Model, leaf: Leaf, fault: Size) -> Text {
+  share = "{leaf.mix[fault].with_commas()} {safe(model.faults[fault])}"
+  weight = model.weight(fault)
+  if weight == 1 { share } else { "{share} at weight {weight}" }
+}
+
+// Lists the faults that the leaf holds, with the most logs times weight first, as in
+// "9 logs: 2 hot bearing at weight 5, 7 iced wire".
 internal fn mix_text(model: Model, leaf: Leaf) -> Text {
   var held = List.filled_by(leaf.mix.size, fault => fault).filter(fault => leaf.mix[fault] > 0)
-  held.sort_by_int(fault => -leaf.mix[fault])
-  shares = held.map(fault => "{leaf.mix[fault].with_commas()} {safe(model.faults[fault])}")
+  weighted = model.weighted_mix(leaf)
+  held.sort_by_int(fault => -weighted[fault])
+  shares = held.map(fault => share_text(model, leaf, fault))
   "{leaf.mix.sum().with_noun("log")}: {shares.join(", ")}"
 }

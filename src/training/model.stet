@@ -1,12 +1,17 @@
-// A tree together with the names of its phrases and faults.
+// A tree together with the names of its phrases and faults, and the faults' weights.
 pub module
 
 import json { Json }
-import ./examples { Example, Shape }
+import ./examples { Example, Shape, Weight }
 import ./splits { LeafSize }
 import ./tree { Leaf, Node, leaf_for }
 
 pub data LabelledLog { counts: Frozen<List<Size>>, fault: Text }
+
+// The weights that the engineer gave, by the fault's name.
+pub type Weights = Map<Text, Weight>
+
+pub spec fn weight_in(weights: Weights, fault: Text) -> Weight { weights.get(fault) else 1 }
 
 // Returns the positions of the phrases that occur in none of the logs, in order.
 pub fn absent_phrases(phrase_count: Size, logs: [LabelledLog]) -> List<Int> {
@@ -23,36 +28,62 @@ pub fn absent_phrases(phrase_count: Size, logs: [LabelledLog]) -> List<Int> {
 }
 
 // A tie in a leaf goes to the fault that's listed first, so that has to be the first by name.
-pub data Model { phrases: List<Text>, faults: List<Text>, root: Node }
+// Only a tree that was saved before there were weights has none.
+pub data Model { phrases: List<Text>, faults: List<Text>, weights: List<Weight>?, root: Node }
   where root.fits(Shape { phrase_count: phrases.size, fault_count: faults.size }),
     "the tree doesn't fit its phrases and faults",
     every i in 1..faults.size { faults[i - 1] < faults[i] },
-    "the faults have to be in order of name, with no repeats"
+    "the faults have to be in order of name, with no repeats",
+    if weights is some(listed) { listed.size == faults.size } else { true },
+    "there has to be one weight for each fault"
 
-pub Model is Json { is_saved = true }
+pub Model is Json {
+  is_saved = true
+  null_is_none = false
+}
 
-// No fault has more of the leaf's logs, and none that has as many comes before it by name.
-pub spec fn is_likeliest(fault: Str, faults: [Text], leaf: Leaf) -> Bool {
-  leaf.mix.size == faults.size and any at, name in faults {
-    name == fault and every other, rival in faults {
-      leaf.mix[other] < leaf.mix[at] or (leaf.mix[other] == leaf.mix[at] and name <= rival)
+pub fn Model.weight(self, fault: Size) -> Weight {
+  claim result == @weight_at(fault)
+
+  if @weights is some(weights) { weights[fault] } else { 1 }
+}
+
+pub spec fn Model.weight_at(self, fault: Int) -> Weight {
+  if @weights is some(weights) { weights.get(fault) else 1 } else { 1 }
+}
+
+// In this leaf, no fault has more logs times weight, and none that has as much comes before it by
+// name.
+pub spec fn Model.is_likeliest(self, fault: Str, leaf: Leaf) -> Bool {
+  leaf.mix.size == @faults.size and any at, name in @faults {
+    name == fault and every other, rival in @faults {
+      own = leaf.mix[at] * @weight_at(at)
+      theirs = leaf.mix[other] * @weight_at(other)
+      theirs < own or (theirs == own and name <= rival)
     }
   }
+}
+
+// Returns each fault's logs times its weight.
+pub fn Model.weighted_mix(self, leaf: Leaf) -> List<Int> {
+  List.filled_by(leaf.mix.size, fault => leaf.mix[fault] * @weight(fault))
 }
 
 // The rules, the evidence and the score all take their answer from here.
 pub fn Model.likeliest_in(self, leaf: Leaf) -> Str {
   require leaf.mix.size == @faults.size
-  claim is_likeliest(result, @faults, leaf)
+  claim @is_likeliest(result, leaf)
   claim every fault: Text {
-    if is_likeliest(fault, @faults, leaf) { fault == result }
+    if @is_likeliest(fault, leaf) { fault == result }
   }
 
-  @faults[leaf.likeliest()]
+  likeliest =
+    @weighted_mix(leaf).find_max_by(weight => weight) else panic("a leaf holds at least one log")
+  @faults[likeliest]
 }
 
 pub spec fn Model.predicts(self, counts: [Size], fault: Str) -> Bool {
-  is_likeliest(fault, @faults, leaf_for(@root, counts))
+  @is_likeliest(fault, leaf_for(@root, counts))
 }
 
 pub fn Model.likeliest_fault(self, counts: [Size]) -> Str {
@@ -76,26 +107,37 @@ fn faults_of(logs: [LabelledLog]) -> List<Text> {
   Set.of(logs.map(log => log.fault)).keys().sorted()
 }
 
-fn examples_of(logs: [LabelledLog], faults: [Text]) -> List<Example> {
+fn examples_of(logs: [LabelledLog], faults: [Text], weights: Weights) -> List<Example> {
   claim result.size == logs.size
   claim every i, log in logs {
-    result[i].counts == log.counts and faults.get(result[i].fault) == log.fault
+    result[i].counts == log.counts
+      and faults.get(result[i].fault) == log.fault
+      and result[i].weight == weight_in(weights, log.fault)
   }
 
   logs.map(log => Example {
     counts: log.counts,
     fault: faults.find(log.fault) else panic("every log's fault is listed"),
-    weight: 1,
+    weight: weights.get(log.fault) else 1,
   })
 }
 
-pub fn train(phrases: [Text], logs: [LabelledLog], max_depth: Size, min_leaf: LeafSize) -> Model
-    fails TooFewLogs {
+pub fn train(
+  phrases: [Text],
+  logs: [LabelledLog],
+  max_depth: Size,
+  min_leaf: LeafSize,
+  weights: Weights = Map(),
+) -> Model fails TooFewLogs {
   claim fails == (logs.size < min_leaf)
   claim if succeeds {
     result.phrases == phrases
       and result.faults == faults_of(logs)
       and tree.logs_held(result.root) == logs.size
+  }
+
+  claim if succeeds {
+    every at, fault in result.faults { result.weight_at(at) == weight_in(weights, fault) }
   }
 
   claim if succeeds {
@@ -105,7 +147,7 @@ pub fn train(phrases: [Text], logs: [LabelledLog], max_depth: Size, min_leaf: Le
   claim if succeeds {
     tree.is_grown_from(
       result.root,
-      examples_of(logs, result.faults),
+      examples_of(logs, result.faults, weights),
       Shape { phrase_count: phrases.size, fault_count: result.faults.size },
       max_depth,
       min_leaf,
@@ -116,7 +158,12 @@ pub fn train(phrases: [Text], logs: [LabelledLog], max_depth: Size, min_leaf: Le
 
   faults = faults_of(logs)
   shape = Shape { phrase_count: phrases.size, fault_count: faults.size }
-  Model { phrases, faults, root: tree.grow(examples_of(logs, faults), shape, max_depth, min_leaf) }
+  Model {
+    phrases,
+    faults,
+    weights: faults.map(fault => weights.get(fault) else 1),
+    root: tree.grow(examples_of(logs, faults, weights), shape, max_depth, min_leaf),
+  }
 }
 
 test "faults are numbered in sorted order, and too few logs are refused" {
@@ -125,8 +172,13 @@ test "faults are numbered in sorted order, and too few logs are refused" {
     LabelledLog { counts: Frozen.of([0]), fault: "door" },
     LabelledLog { counts: Frozen.of([0]), fault: "ice" },
   ]
-  expect train(["arc"], logs, 1, 3)
-    == Model { phrases: ["arc"], faults: ["door", "ice"], root: :leaf(Leaf { mix: [1, 2] }) }
+  expect train(["arc"], logs, 1, 3) == Model {
+    phrases: ["arc"],
+    faults: ["door", "ice"],
+    weights: [1, 1],
+    root: :leaf(Leaf { mix: [1, 2] }),
+  }
+
   expect train(["arc"], logs, 1, 4) fails TooFewLogs {}
 }
 
@@ -137,4 +189,17 @@ test "a tie goes to the first fault in byte order, whatever the order of the log
   if each(false, true) { logs.reverse() }
 
   expect train(["arc"], logs, 1, 1).likeliest_fault([0]) == first
+}
+
+test "the likeliest fault has the most logs times weight, and is the first of a tie" {
+  root: Node = :leaf(Leaf { mix: [1, 1, 1] })
+  unweighted = Model { phrases: [], faults: ["a", "b", "c"], weights: none, root }
+  expect unweighted.likeliest_in(Leaf { mix: [1, 0, 4] }) == "c"
+  expect unweighted.likeliest_in(Leaf { mix: [1, 3, 3] }) == "b"
+
+  weighted = Model { ..unweighted, weights: [100, 3, 1] }
+  expect weighted.likeliest_in(Leaf { mix: [0, 1, 2] }) == "b"
+  expect weighted.likeliest_in(Leaf { mix: [0, 1, 3] }) == "b"
+  expect weighted.likeliest_in(Leaf { mix: [0, 1, 4] }) == "c"
+  expect weighted.likeliest_in(Leaf { mix: [1 << 56, 0, 0] }) == "a"
 }

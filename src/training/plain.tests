@@ -85,7 +85,7 @@ pub fn tree_text(logs: [Example], max_depth: Int, min_leaf: Int) -> Text {
   "{List.filled_by(4, fault => logs.count(log => log.fault == fault))}"
 }
 
-// Keeps the logs on the new log's side of each split, and returns their commonest fault.
+// Keeps the logs on the new log's side of each split, and returns the fault that weighs most.
 pub fn likeliest_fault(logs: [Example], max_depth: Int, new_log: Example) -> Int {
   if max_depth > 0 and best_split(logs, 1) is some((phrase, threshold)) {
     is_low = new_log.counts[phrase] <= threshold
@@ -95,7 +95,7 @@ pub fn likeliest_fault(logs: [Example], max_depth: Int, new_log: Example) -> Int
 
   var best = 0
   for fault in 1..4 {
-    if logs.count(log => log.fault == fault) > logs.count(log => log.fault == best) { best = fault }
+    if fault_weight(logs, fault) > fault_weight(logs, best) { best = fault }
   }
 
   best

@@ -1,5 +1,5 @@
 import ./model as models { LabelledLog }
-import ./plain { SmallLog }
+import ./plain { SmallLog, SmallWeights }
 
 const sample = """
   \{"phrases":["arc"],"faults":["door","ice"],"root":\{
@@ -10,6 +10,20 @@ const sample = """
 test "a file in the saved format is read" {
   expect decode(sample).likeliest_fault([1]) == "door"
   expect decode(sample).likeliest_fault([2]) == "ice"
+}
+
+fn with_weights(weights: Str) -> Text { sample.replace(`"root"`, "\"weights\":{weights},\"root\"") }
+
+test "a saved tree's weights decide its answers" {
+  expect decode(with_weights("[1,3]")).likeliest_fault([1]) == "door"
+  expect decode(with_weights("[1,4]")).likeliest_fault([1]) == "ice"
+  expect decode(with_weights("[100,100]")).likeliest_fault([1]) == "door"
+}
+
+test "weights that are out of range or don't fit the faults are refused" {
+  weights =
+    each("[1,0]", "[101,1]", "[1,-1]", "[1,1.5]", "[1,null]", "[]", "[1]", "[1,1,1]", "null", "5")
+  expect decode(with_weights(weights)) fails json.Error { .. }
 }
 
 test "a tree that doesn't fit its names is refused" {
@@ -30,13 +44,17 @@ test "faults that are out of order or repeated are refused" {
 }
 
 test "a damaged file is refused, or else can be used" (position: u8, byte: u8) {
-  var contents = copy sample.bytes
+  var contents = concat([each(copy sample, with_weights("[2,10]"))])
   contents[Int(position) % contents.size] = byte
   loaded = decode(contents) catch _ { return }
   expect loaded.faults.has(loaded.likeliest_fault(List.filled(loaded.phrases.size, each(0, 9))))
 }
 
-test "a trained model reads back the same" (logs: List<SmallLog>, names: [Text; 4]) {
+test "a trained model reads back the same" (
+  logs: List<SmallLog>,
+  names: [Text; 4],
+  weights: SmallWeights,
+) {
   if logs.is_empty() { return }
 
   labelled = logs.map(((counts, fault)) => LabelledLog {
@@ -44,7 +62,8 @@ test "a trained model reads back the same" (logs: List<SmallLog>, names: [Text; 
     fault: names[fault],
   })
 
-  trained = models.train(["a", "b", "\"c\""], labelled, 9, 1)
+  listed = Map.of_pairs(List.filled_by(each(0, 4), fault => (copy names[fault], weights[fault])))
+  trained = models.train(["a", "b", "\"c\""], labelled, 9, 1, listed)
   expect decode(encode(trained)) == trained
 }
 

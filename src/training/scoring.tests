@@ -1,5 +1,6 @@
-import ./model as models
-import ./plain { SmallLog }
+import ./model as models { Weights }
+import ./plain { SmallLog, SmallWeights, unweighted }
+import ./tree { Node }
 
 fn log(count: Size, fault: Str) -> LabelledLog { LabelledLog { counts: Frozen.of([count]), fault } }
 
@@ -67,11 +68,20 @@ fn labelled(logs: [SmallLog]) -> List<LabelledLog> {
   })
 }
 
-test "the score is the one that the plain version gives" (logs: List<SmallLog>, max_depth: u8) {
+fn by_name(weights: SmallWeights) -> Weights {
+  Map.of_pairs(List.filled_by(4, fault => (copy fault_names[fault], weights[fault])))
+}
+
+test "the score is the one that the plain version gives" (
+  logs: List<SmallLog>,
+  drawn: SmallWeights,
+  max_depth: u8,
+) {
   if logs.is_empty() { return }
 
+  weights = each(unweighted, drawn)
   (training, held_back) = (logs[logs.size / 2..], logs[..logs.size / 2])
-  examples = plain.small_examples(training)
+  examples = plain.small_examples(training, weights)
   var expected = List<FaultScore>()
   for fault, name in fault_names {
     judged = plain.small_examples(held_back).filter(log => log.fault == fault)
@@ -91,6 +101,27 @@ test "the score is the one that the plain version gives" (logs: List<SmallLog>, 
     }
   }
 
-  trained = models.train(["a", "b", "c"], labelled(training), max_depth, 1)
+  trained = models.train(["a", "b", "c"], labelled(training), max_depth, 1, by_name(weights))
   expect score(trained, labelled(held_back)) == expected
+}
+
+// Writes the splits and the likely faults, but not the mixes.
+fn outline(model: Model, node: Node) -> Text {
+  match node {
+    :leaf(leaf) => model.likeliest_in(leaf)
+    :branch(branch) => "({branch.split} {outline(model, branch.low)} {outline(model, branch.high)})"
+  }
+}
+
+test "a weight of N gives the splits and likely faults that N copies would" (
+  logs: List<SmallLog>,
+  weights: SmallWeights,
+  max_depth: u8,
+) {
+  if logs.is_empty() { return }
+
+  copies = logs.flat_map(log => List.filled(weights[log.1], log))
+  weighted = models.train(["a", "b", "c"], labelled(logs), max_depth, 1, by_name(weights))
+  copied = models.train(["a", "b", "c"], labelled(copies), max_depth, 1)
+  expect outline(weighted, weighted.root) == outline(copied, copied.root)
 }

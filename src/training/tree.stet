@@ -84,14 +84,6 @@ pub fn grow(examples: [Example], shape: Shape, max_depth: Size, min_leaf: LeafSi
   :leaf(Leaf { mix: mix_of(examples, shape.fault_count) })
 }
 
-// Returns the commonest fault. A tie goes to the first.
-pub fn Leaf.likeliest(self) -> Size {
-  claim result < @mix.size and every logs in @mix { logs <= @mix[result] }
-  claim every fault in 0..result { @mix[fault] < @mix[result] }
-
-  @mix.find_max_by(logs => logs) else panic("a leaf holds at least one log")
-}
-
 // One piece of evidence: a split that a log met, its count of that phrase, and the side it took.
 pub data Step { split: Split, count: Size, is_low: Bool }
 

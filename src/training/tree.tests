@@ -31,11 +31,6 @@ test "a log's route lists its evidence from the root down" {
   }
 }
 
-test "the likeliest fault is the commonest, and the first of a tie" {
-  expect Leaf { mix: [1, 0, 4] }.likeliest() == 2
-  expect Leaf { mix: [1, 3, 3] }.likeliest() == 1
-}
-
 test "the tree is the one that the plain version grows" (
   logs: List<SmallLog>,
   weights: SmallWeights,
