@@ -3,7 +3,8 @@ import io
 import json
 import logs/phrases { Counter }
 import logs/trip
-import training/model { LabelledLog, Model }
+import logs/weights
+import training/model { LabelledLog, Model, Weights }
 import training/saved
 
 // Why a command can't go on, with a line for each reason.
@@ -27,6 +28,17 @@ pub fn counter_for(listed: [Text], source: Path) -> Counter {
   claim if succeeds { result.phrases() == listed }
 
   Counter(listed) catch e { fail refusal("{source.text()}: {e.message()}") }
+}
+
+pub fn read_weights(path: Path) -> Weights {
+  claim if succeeds {
+    any weights.parse(_) returned parsed { identical(result, parsed) }
+  }
+
+  text = read_text(path)
+  weights.parse(text) catch e {
+    fail refusal("{path.text()}:{e.number}: {e.mistake.message}")
+  }
 }
 
 pub fn read_model(path: Path) -> Model {

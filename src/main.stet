@@ -7,7 +7,7 @@ import report/evidence
 import report/rules
 import report/scores
 import report/warnings
-import training/model { LabelledLog, Model }
+import training/model { LabelledLog, Model, Weights }
 import training/saved
 import training/scoring { Division, Percent }
 import training/splits { LeafSize }
@@ -23,6 +23,7 @@ type Logs = List<cli.File> where it.size > 0
 
 data Train {
   phrases: cli.File,        // the phrases to count, one on each line
+  weights: cli.File?,       // how much each fault counts, as in "5 hot bearing" on each line
   max_depth: Size = 4,      // the most splits on any path
   min_leaf: LeafSize = 2,   // the fewest logs in any leaf
   hold_back: Percent = 20,  // the percentage of the logs to keep for scoring
@@ -45,11 +46,14 @@ fn print(text: Str) {
   io.with_stdout(add => add(text)) catch e { fail refusal("the output is incomplete: {e.text()}") }
 }
 
-fn check_destination(destination: Path, folder: Path, phrases: Path) {
-  is_input = {
+fn check_destination(destination: Path, folder: Path, options: Train) {
+  (is_input, is_weights) = {
     // A save follows a link even if its target is missing, and `is_within` doesn't.
     target = file_details.resolve_link(destination)
-    io.is_same_file(target, phrases) or io.is_within(target, folder)
+    (
+      io.is_same_file(target, options.phrases.path()) or io.is_within(target, folder),
+      options.weights is some(file) and io.is_same_file(target, file.path()),
+    )
   } catch e {
     fail refusal(e.unquoted())
   }
@@ -57,6 +61,8 @@ fn check_destination(destination: Path, folder: Path, phrases: Path) {
   if is_input {
     fail refusal("--save can't name the phrases file, or a file in the logs folder")
   }
+
+  if is_weights { fail refusal("--save can't name the weights file") }
 }
 
 fn save(trained: Model, destination: Path) {
@@ -105,6 +111,15 @@ fn train(folder: Path, options: Train) {
       and every inputs.read_labelled_logs(_, counter) returned _ { phrases == counter.phrases() }
   }
 
+  // Its weights are those of the weights file, or none if there isn't one.
+  claim before model.train(_, _, _, _, weights) {
+    if options.weights is none {
+      weights.size == 0
+    } else {
+      any inputs.read_weights(_) returned listed { identical(weights, listed) }
+    }
+  }
+
   // It's scored on exactly the others, and is the tree that's saved and printed.
   claim before scoring.score(scored, logs) {
     (any scoring.divide(_, _, _) returned division { logs == division.held_back })
@@ -133,16 +148,20 @@ fn train(folder: Path, options: Train) {
       and any inputs.read_labelled_logs(_, _) returned all_logs { logs == all_logs }
   }
 
-  if options.save is some(file) {
-    check_destination(file.path(), folder, options.phrases.path())
-  }
+  if options.save is some(file) { check_destination(file.path(), folder, options) }
 
   phrases = inputs.read_phrases(options.phrases.path())
+  weights: Weights = if options.weights is some(file) {
+    inputs.read_weights(file.path())
+  } else {
+    Map()
+  }
+
   logs = inputs.read_labelled_logs(folder, inputs.counter_for(phrases, options.phrases.path()))
   Division { training, held_back } = scoring.divide(logs, options.hold_back, options.seed)
   sizes = "{training.size.with_noun("log")}, with {held_back.size.with_commas()} held back"
   trained = model.train(
-    phrases, training, options.max_depth, options.min_leaf,
+    phrases, training, options.max_depth, options.min_leaf, weights,
   ) catch model.TooFewLogs(_) {
     fail refusal("can't train on {sizes}, since --min-leaf is {options.min_leaf}")
   }

@@ -577,6 +577,114 @@ test "the score says what each fault was taken for" with scenarios {
   })
 }
 
+const train_weighted = "train logs --phrases phrases --weights weights.txt"
+
+fn with_ten_logs(scene: fn()) {
+  runs: List<(Size, Text, Str)> = [
+    (2, timeout, "door jam"),
+    (3, timeout + heat, "door jam"),
+    (3, "", "air leak"),
+    (1, heat, "hot bearing"),
+    (1, timeout + heat, "hot bearing"),
+  ]
+  with_bearing_depot(runs, () => {
+    write_file("weights.txt", "\n 5\thot bearing \r\n1 door jam\n")
+    scene()
+  })
+}
+
+test "a weight gets a rare fault named, in the rules and by the saved tree" with scenarios {
+  with_ten_logs(() => {
+    expect run_command("{train_weighted} --hold-back 0 --max-depth 1 --save tree")
+      == CommandResult {
+        stdout: """
+          Trained on 10 logs, with 0 held back.
+
+          if "axle temperature high" <= 0:
+              -> air leak (5 logs: 3 air leak, 2 door jam)
+          else ("axle temperature high" > 0):
+              -> hot bearing (5 logs: 2 hot bearing at weight 5, 3 door jam)
+
+          No logs were held back, so there's no score.
+
+          """,
+      }
+
+    write_file("new.log", "07:00 departed\n{timeout}{heat}{heat}")
+    expect run_command("predict tree new.log") == CommandResult {
+      stdout: """
+        new.log: hot bearing
+            "axle temperature high" occurs 2 times (> 0)
+            the leaf holds 5 logs: 2 hot bearing at weight 5, 3 door jam
+
+        """,
+    }
+  })
+}
+
+test "the score shows a weight's price, in real logs" with scenarios {
+  with_twenty_logs(() => {
+    write_file("weights.txt", "5 hot bearing\n")
+    expect run_command("{train_weighted} --hold-back 50") == CommandResult {
+      stdout: """
+        Trained on 10 logs, with 10 held back.
+
+        if "axle temperature high" <= 0:
+            if "door sensor timeout" <= 0:
+                -> air leak (3 logs: 3 air leak)
+            else ("door sensor timeout" > 0):
+                -> door jam (2 logs: 2 door jam)
+        else ("axle temperature high" > 0):
+            -> hot bearing (5 logs: 2 hot bearing at weight 5, 3 door jam)
+
+        Score on the held-back logs: 5 of 10 right (50%)
+            air leak: 1 of 3 right (33%)
+                1 taken for door jam
+                1 taken for hot bearing
+            door jam: 2 of 5 right (40%)
+                2 taken for hot bearing
+                1 taken for air leak
+            hot bearing: 2 of 2 right (100%)
+
+        """,
+    }
+  })
+}
+
+test "weights of 1 change nothing" with scenarios {
+  with_twenty_logs(() => {
+    write_file("weights.txt", each("", "1 hot bearing\n1 door jam\n1 air leak"))
+    expect run_command("{train_weighted} --save weighted")
+      == run_command("train logs --phrases phrases --save plain")
+    expect read_file("weighted") == read_file("plain")
+  })
+}
+
+test "--save never writes over the weights file" with scenarios {
+  with_ten_logs(() => {
+    before = read_file("weights.txt")
+    expect run_command(
+      "{train_weighted} --hold-back 0 --save {each("weights.txt", "logs/../weights.txt")}"
+    ) == refused("--save can't name the weights file")
+    expect read_file("weights.txt") == before
+  })
+}
+
+test "a bad or missing weights file is refused, and nothing is trained" with scenarios {
+  (line, problem) = each(
+    ("101 door jam", "expected a whole number from 1 to 100, then spaces or tabs, then a fault"),
+    ("7", "there's no fault after the weight"),
+    ("3 hot bearing", "the fault is listed twice"),
+  )
+  with_ten_logs(() => {
+    write_file("weights.txt", "3 hot bearing\n\n{line}\n")
+    expect run_command("{train_weighted} --save tree") == refused("weights.txt:3: {problem}")
+    expect run_command("{train_all} --weights x --save tree")
+      == refused("x: no such file or folder")
+    expect read_file("tree") is none
+  })
+}
+
 test "a tree that was saved before there were weights gives the same answers" with scenarios {
   old_tree = concat([
     `{"phrases":["door sensor timeout","axle temperature high"],`,

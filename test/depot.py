@@ -7,6 +7,7 @@ import re
 import subprocess
 from collections import Counter
 from fractions import Fraction
+from itertools import product
 from pathlib import Path
 
 PARTS = ["door sensor", "pantograph", "brake", "axle sensor", "inverter"]
@@ -15,6 +16,7 @@ EVENTS = [f"{part} {symptom}" for part in PARTS for symptom in SYMPTOMS]
 PHRASES = EVENTS + ["sensor timeout", "retry retry", "sensor", "06"]
 FAULTS = ["iced wire", "door jam", "worn strip", "hot bearing", "air leak"]
 LOG_COUNT, MAX_DEPTH, MIN_LEAF = 3000, 6, 7
+WEIGHTS = {"hot bearing": 5, "door jam": 1, "iced wire": 100, "air leak": 2}
 
 
 def write_logs():
@@ -36,19 +38,24 @@ def write_logs():
     return logs, eventless
 
 
-def impurity(logs):
+def weigh(logs, weights):
     mix = Counter(fault for _, _, fault in logs)
-    return 1 - sum(Fraction(count, len(logs)) ** 2 for count in mix.values())
+    return Counter({fault: count * weights.get(fault, 1) for fault, count in mix.items()})
 
 
-def best_split(logs):
-    best, best_gain, before = None, 0, impurity(logs)
+def impurity(mix):
+    return 1 - sum(Fraction(weight, mix.total()) ** 2 for weight in mix.values())
+
+
+def best_split(logs, weights):
+    best, best_gain, whole = None, 0, weigh(logs, weights)
     for phrase in range(len(PHRASES)):
         for threshold in range(max(counts[phrase] for _, counts, _ in logs)):
             low = [log for log in logs if log[1][phrase] <= threshold]
             high = [log for log in logs if log[1][phrase] > threshold]
             if min(len(low), len(high)) >= MIN_LEAF:
-                gain = before - (len(low) * impurity(low) + len(high) * impurity(high)) / len(logs)
+                sides = weigh(low, weights), weigh(high, weights)
+                gain = impurity(whole) - sum(mix.total() * impurity(mix) for mix in sides) / whole.total()
                 if gain > best_gain:
                     best, best_gain = (phrase, threshold, low, high), gain
     return best
@@ -58,18 +65,21 @@ def plural(count, noun):
     return f"{count:,} {noun}{'' if count == 1 else 's'}"
 
 
-def grow(logs, path, leaves):
+def grow(logs, weights, path, leaves):
     """Returns the rules, and adds each leaf's path, likely fault and mix to `leaves`."""
     indent = "    " * len(path)
-    if len(path) < MAX_DEPTH and (split := best_split(logs)):
+    if len(path) < MAX_DEPTH and (split := best_split(logs, weights)):
         phrase, threshold, low, high = split
         return (f'{indent}if "{PHRASES[phrase]}" <= {threshold}:\n'
-                + grow(low, path + [(phrase, "<=", threshold)], leaves)
+                + grow(low, weights, path + [(phrase, "<=", threshold)], leaves)
                 + f'{indent}else ("{PHRASES[phrase]}" > {threshold}):\n'
-                + grow(high, path + [(phrase, ">", threshold)], leaves))
+                + grow(high, weights, path + [(phrase, ">", threshold)], leaves))
 
-    mix = sorted(Counter(log[2] for log in logs).items(), key=lambda pair: (-pair[1], pair[0]))
-    holds = f"{plural(len(logs), 'log')}: " + ", ".join(f"{n:,} {fault}" for fault, n in mix)
+    mix = sorted(Counter(log[2] for log in logs).items(),
+                 key=lambda pair: (-pair[1] * weights.get(pair[0], 1), pair[0]))
+    holds = f"{plural(len(logs), 'log')}: " + ", ".join(
+        f"{n:,} {fault}" + (f" at weight {weights[fault]}" if weights.get(fault, 1) != 1 else "")
+        for fault, n in mix)
     leaves.append((path, mix[0][0], holds))
     return f"{indent}-> {mix[0][0]} ({holds})\n"
 
@@ -129,16 +139,19 @@ Path("phrases").write_text("\n".join(PHRASES))
 Path("twins").mkdir()
 for name, _, _ in logs:
     Path("twins", Path(name).name).write_text(f"fault: {name}\n")
+Path("weights").write_text("".join(f"{weight} {fault}\n" for fault, weight in WEIGHTS.items()))
 
-for percent, seed in [(0, 1), (20, 1), (55, 7), (99, 2)]:
+for (percent, seed), weights in product([(0, 1), (20, 1), (55, 7), (99, 2)], [{}, WEIGHTS]):
     options = ["--hold-back", str(percent), "--seed", str(seed)]
     drawn, leaves = held_back_names(options), []
     training = [log for log in logs if log[0] not in drawn]
     held_back = [log for log in logs if log[0] in drawn]
     assert len(held_back) == LOG_COUNT * percent // 100, options
+    if weights:
+        options += ["--weights", "weights"]
 
     expected = (f"Trained on {len(training):,} logs, with {len(held_back):,} held back.\n\n"
-                f"{grow(training, [], leaves)}\n{score(held_back, leaves)}")
+                f"{grow(training, weights, [], leaves)}\n{score(held_back, leaves)}")
     report, warnings = run("train", "logs", "--phrases", "phrases", "--save", "tree", *options,
                            "--max-depth", str(MAX_DEPTH), "--min-leaf", str(MIN_LEAF))
     assert report == expected, f"{options}:\n{report}\nexpected:\n{expected}"

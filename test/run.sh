@@ -38,6 +38,14 @@ for destination in phrases log folder/new dangling chain; do
 done
 test ! -e logs/new
 
+printf '5 iced wire\n' > weights
+ln -s ../weights links/weights
+ln weights links/hard
+for destination in weights hard; do
+  expect_exit 1 "$PROGRAM" train logs --phrases phrases --weights weights --save "links/$destination"
+  expect_text err "--save can't name the weights file"
+done
+
 ln -s ../tree links/tree
 expect_exit 0 "$PROGRAM" train logs --phrases phrases --save links/tree
 expect_text tree '"faults"'

@@ -1,6 +1,8 @@
-// What the phrases file and the logs share: where a line ends, and what's ignored around its parts.
+// What the phrases, the weights and the logs share: where a line ends, and what's ignored around
+// its parts.
 import unicode
 
+const blanks = ascii_set(" \t")
 const zero_width_space = '\u{200b}'
 const byte_order_mark = '\u{feff}'
 
@@ -17,4 +19,10 @@ internal fn trimmed(text: Str) -> List<Str> {
   }
 
   found
+}
+
+// Returns the first word, and the rest without its padding.
+internal fn cut_word(text: Str) -> (Str, Str) {
+  end = text.find_in(blanks) else text.size
+  (text[..end], trim(text[end..]))
 }

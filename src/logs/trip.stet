@@ -19,14 +19,7 @@ pub table Mistake | message: Str {
 
 pub data BadLine { number: Int, mistake: Mistake }
 
-const blanks = ascii_set(" \t")
 const zone_starts = ascii_set("Z+-")
-
-// Returns the first word, and the rest without its padding.
-fn cut_word(text: Str) -> (Str, Str) {
-  end = text.find_in(blanks) else text.size
-  (text[..end], lines.trim(text[end..]))
-}
 
 fn is_date(word: Str) -> Bool { time.Date.parse(word) is not none }
 
@@ -50,11 +43,11 @@ fn is_time(word: Str) -> Bool {
 
 // Returns what follows the line's timestamp, or none if it doesn't begin with one.
 fn after_timestamp(line: Str) -> Str? {
-  (first, rest) = cut_word(line)
+  (first, rest) = lines.cut_word(line)
   if is_time(first) { return rest }
   if first.cut('T') is (date, some(clock)) and is_date(date) and is_time(clock) { return rest }
 
-  (second, event) = cut_word(rest)
+  (second, event) = lines.cut_word(rest)
   if is_date(first) and is_time(second) { event } else { none }
 }
 
