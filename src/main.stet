@@ -39,8 +39,9 @@ claim before evidence.text(_, _, _) {
   last inputs.read_log(_, _, _) returned counted and counted.has_events
 }
 
-// Every warning comes from the one function whose claims say which are due.
+// Each kind of warning comes from the one function whose claims say which are due.
 claim never uses warn except [warn_of_absent_phrases]
+claim never uses warn_of_fault except [warn_of_absent_faults]
 
 fn print(text: Str) {
   io.with_stdout(add => add(text)) catch e { fail refusal("the output is incomplete: {e.text()}") }
@@ -73,10 +74,12 @@ fn save(trained: Model, destination: Path) {
   io.save(destination, contents) catch e { fail refusal(e.unquoted()) }
 }
 
-// This doesn't go through `io.report`, which would cut a long phrase short.
+// Warnings don't go through `io.report`, which would cut a long name short.
 fn warn(trained: Model, phrase: Size) {
   io.print_error("fault-tree: {warnings.absent_phrase(trained, phrase)}")
 }
+
+fn warn_of_fault(fault: Text) { io.print_error("fault-tree: {warnings.absent_fault(fault)}") }
 
 fn warn_of_absent_phrases(trained: Model, logs: [LabelledLog]) {
   claim warn.calls.size == model.absent_phrases(trained.phrases.size, logs).size
@@ -86,6 +89,15 @@ fn warn_of_absent_phrases(trained: Model, logs: [LabelledLog]) {
   }
 
   for phrase in model.absent_phrases(trained.phrases.size, logs) { warn(trained, phrase) }
+}
+
+fn warn_of_absent_faults(weights: Weights, logs: [LabelledLog]) {
+  claim warn_of_fault.calls.size == model.absent_faults(weights, logs).size
+  claim before warn_of_fault(fault) {
+    model.absent_faults(weights, logs).get(warn_of_fault.calls.size) == fault
+  }
+
+  for fault in model.absent_faults(weights, logs) { warn_of_fault(fault) }
 }
 
 fn train(folder: Path, options: Train) {
@@ -148,6 +160,15 @@ fn train(folder: Path, options: Train) {
       and any inputs.read_labelled_logs(_, _) returned all_logs { logs == all_logs }
   }
 
+  // So are the faults that it was given weights for, after the phrases.
+  claim after model.train(_, _, _, _, _) returned _ { warn_of_absent_faults called }
+  claim before warn_of_absent_faults(weights, logs) {
+    warn_of_absent_phrases called
+      and not warn_of_absent_faults called
+      and (any model.train(_, _, _, _, used) returned _ { identical(weights, used) })
+      and any inputs.read_labelled_logs(_, _) returned all_logs { logs == all_logs }
+  }
+
   if options.save is some(file) { check_destination(file.path(), folder, options) }
 
   phrases = inputs.read_phrases(options.phrases.path())
@@ -167,6 +188,7 @@ fn train(folder: Path, options: Train) {
   }
 
   warn_of_absent_phrases(trained, logs)
+  warn_of_absent_faults(weights, logs)
   if options.save is some(file) { save(trained, file.path()) }
 
   score = scoring.score(trained, held_back)

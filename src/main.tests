@@ -685,6 +685,66 @@ test "a bad or missing weights file is refused, and nothing is trained" with sce
   })
 }
 
+fn fault_warning(fault: Str) -> Text { "fault-tree: warning: no log has the fault \"{fault}\"\n" }
+
+fn with_four_logs(scene: fn()) {
+  with_bearing_depot([(3, "", "door jam"), (1, heat + heat, "hot bearing")], () => {
+    write_file("weights.txt", "3 hot bearing\n100 hot baering\n")
+    scene()
+  })
+}
+
+test "a misspelt fault is warned of, and a weight doesn't fill a leaf or win a tie" with scenarios {
+  with_four_logs(() => {
+    expect run_command("{train_weighted} --hold-back 0 --min-leaf 2") == CommandResult {
+      stdout: """
+        Trained on 4 logs, with 0 held back.
+
+        -> door jam (4 logs: 3 door jam, 1 hot bearing at weight 3)
+
+        No logs were held back, so there's no score.
+
+        """,
+      stderr: warning("door sensor timeout") + fault_warning("hot baering"),
+    }
+  })
+}
+
+test "faults are warned of only if a tree is grown, even one that can't be saved" with scenarios {
+  with_four_logs(() => {
+    expect run_command("{train_weighted} --save gone/tree").stderr
+      == warning("door sensor timeout")
+        + fault_warning("hot baering")
+        + refused("gone/tree: no such file or folder").stderr
+    expect run_command("{train_weighted} --min-leaf 5")
+      == refused("can't train on 4 logs, with 0 held back, since --min-leaf is 5")
+  })
+}
+
+test "a warning shows the whole fault, with no control characters" with scenarios {
+  long = "ab".repeat(600)
+  with_ten_logs(() => {
+    write_file("weights.txt", "2 \u{1b}[2J{long}")
+    expect run_command(train_weighted).stderr == fault_warning("\u{fffd}[2J{long}")
+  })
+}
+
+test "the warnings name the listed faults that no log has, in order, whatever is held back" (
+  logs: DrawnLogs,
+  percent: Percent,
+  seed: u64,
+) with scenarios {
+  with_files([("phrases", "dpi"), ("weights", "9 f2\n1 F1\n1 f0\n100 f1")], () => {
+    for number, log in logs { write_log("all/{number}", log) }
+
+    absent = ["f2", "F1", "f0", "f1"].filter(name => logs.all(log => "f{log.fault}" != name))
+    options = "--min-leaf 1 --hold-back {percent} --seed {seed}"
+    outcome = run_command("train all --phrases phrases --weights weights {options}")
+    expect outcome.stderr == warning("dpi") + absent.map(name => fault_warning(name)).join("")
+    expect outcome.exit_code == 0
+  })
+}
+
 test "a tree that was saved before there were weights gives the same answers" with scenarios {
   old_tree = concat([
     `{"phrases":["door sensor timeout","axle temperature high"],`,

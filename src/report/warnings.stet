@@ -2,8 +2,10 @@
 pub module
 
 import training/model { Model }
-import ./wording { phrase_name }
+import ./wording { phrase_name, safe }
 
 pub fn absent_phrase(model: Model, phrase: Size) -> Text {
   "warning: {phrase_name(model, phrase)} occurs in no log"
 }
+
+pub fn absent_fault(fault: Str) -> Text { "warning: no log has the fault \"{safe(fault)}\"" }

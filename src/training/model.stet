@@ -27,6 +27,14 @@ pub fn absent_phrases(phrase_count: Size, logs: [LabelledLog]) -> List<Int> {
     .filter(phrase => logs.all(log => log.counts[phrase] == 0))
 }
 
+// Returns the faults that have a weight but label none of the logs, in the weights' order.
+pub fn absent_faults(weights: Weights, logs: [LabelledLog]) -> List<Text> {
+  claim result == weights.keys().filter(fault => every log in logs { log.fault != fault })
+
+  present = Set.of(logs.map(log => log.fault))
+  weights.keys().filter(fault => not present.has(fault))
+}
+
 // A tie in a leaf goes to the fault that's listed first, so that has to be the first by name.
 // Only a tree that was saved before there were weights has none.
 pub data Model { phrases: List<Text>, faults: List<Text>, weights: List<Weight>?, root: Node }
