@@ -5,7 +5,8 @@ pub module
 pub type Weight = Int where 1 <= it <= 100
 
 // The counts are shared, since each level of a tree has its own lists of the same examples.
-pub data Example { counts: Frozen<List<Size>>, fault: Size, weight: Weight }
+// The other two fields share a word, which is measurably quicker to sort.
+pub data Example { counts: Frozen<List<Size>>, fault: u32, weight: u8 } where weight >= 1
 
 pub data Shape { phrase_count: Size, fault_count: Size }
 

@@ -125,8 +125,8 @@ fn examples_of(logs: [LabelledLog], faults: [Text], weights: Weights) -> List<Ex
 
   logs.map(log => Example {
     counts: log.counts,
-    fault: faults.find(log.fault) else panic("every log's fault is listed"),
-    weight: weights.get(log.fault) else 1,
+    fault: u32(faults.find(log.fault) else panic("every log's fault is listed")),
+    weight: u8(weights.get(log.fault) else 1),
   })
 }
 

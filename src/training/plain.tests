@@ -9,7 +9,7 @@ pub type SmallLog = ([Small; 3], Small)
 pub const small_shape = Shape { phrase_count: 3, fault_count: 4 }
 
 pub fn example(counts: [Size], fault: Size, weight: Weight = 1) -> Example {
-  Example { counts: Frozen.of(copy counts), fault, weight }
+  Example { counts: Frozen.of(copy counts), fault: u32(fault), weight: u8(weight) }
 }
 
 // A weight for each fault.
@@ -21,7 +21,7 @@ pub fn small_examples(logs: [SmallLog], weights: SmallWeights = unweighted) -> L
   logs.map(((counts, fault)) => example([counts[0], counts[1], counts[2]], fault, weights[fault]))
 }
 
-fn weight(logs: [Example]) -> Int { logs.sum(log => log.weight) }
+fn weight(logs: [Example]) -> Int { logs.sum(log => Int(log.weight)) }
 
 fn fault_weight(logs: [Example], fault: Int) -> Int {
   weight(logs.filter(log => log.fault == fault))

@@ -116,7 +116,7 @@ fn purity_of(low: WeightedMix, low_weight: Int, high: WeightedMix, high_weight: 
 }
 
 // What one phrase's splits need to know of a log.
-data Point { count: Size, fault: Size, weight: Weight }
+data Point { count: Size, fault: u32, weight: u8 }
 
 fn sorted_points(examples: [Example], phrase: Size) -> List<Point> {
   claim are_points_of(result, examples, phrase)
