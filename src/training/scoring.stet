@@ -30,24 +30,27 @@ spec fn right_among(logs: [LabelledLog], model: Model) -> Int {
   logs.count(log => model.predicts(log.counts.value, log.fault))
 }
 
-// Each other fault that the logs are taken for is listed, with the number of those logs. The most
-// logs come first, and ties go by name.
+// The most logs come first, and ties go by name.
+spec fn are_in_order(mistakes: [Mistake]) -> Bool {
+  every i in 1..mistakes.size {
+    (earlier, later) = (mistakes[i - 1], mistakes[i])
+    earlier.logs > later.logs
+      or (earlier.logs == later.logs and earlier.taken_for < later.taken_for)
+  }
+}
+
+// Each mistake names another fault, and the number of the logs that are taken for it.
 spec fn are_mistakes_of(
   mistakes: [Mistake],
   fault: Text,
   model: Model,
   logs: [LabelledLog],
 ) -> Bool {
-  (every mistake in mistakes {
+  are_in_order(mistakes) and every mistake in mistakes {
     mistake.taken_for != fault
       and mistake.logs > 0
       and mistake.logs == logs.count(log => model.predicts(log.counts.value, mistake.taken_for))
-  })
-    and every i in 1..mistakes.size {
-      mistakes[i - 1].logs > mistakes[i].logs
-        or (mistakes[i - 1].logs == mistakes[i].logs
-          and mistakes[i - 1].taken_for < mistakes[i].taken_for)
-    }
+  }
 }
 
 spec fn is_row_of(row: FaultScore, model: Model, logs: [LabelledLog]) -> Bool {
@@ -57,11 +60,21 @@ spec fn is_row_of(row: FaultScore, model: Model, logs: [LabelledLog]) -> Bool {
 }
 
 fn mistakes_in(answers: [Text], fault: Text) -> List<Mistake> {
-  answers
-    .filter(answer => answer != fault)
-    .group_by(answer => answer)
-    .map((taken_for, group) => Mistake { taken_for, logs: group.size })
-    .sorted_by(mistake => (-mistake.logs, mistake.taken_for[..]))
+  claim every mistake in result {
+    mistake.taken_for != fault
+      and mistake.logs > 0
+      and mistake.logs == answers.count(answer => answer == mistake.taken_for)
+  }
+
+  claim are_in_order(result)
+  claim result.sum(mistake => mistake.logs) == answers.count(answer => answer != fault)
+
+  wrong = answers.filter(answer => answer != fault)
+  groups = wrong.group_by(answer => answer)
+  mistakes = groups.map((taken_for, group) => Mistake { taken_for, logs: group.size })
+  proof sum_by_groups(wrong, answer => answer, groups, _ => 1)
+  prove mistakes.sum(mistake => mistake.logs) == wrong.size
+  mistakes.sorted_by(mistake => (-mistake.logs, mistake.taken_for[..]))
 }
 
 fn score_fault(model: Model, fault: Text, logs: [LabelledLog]) -> FaultScore {
@@ -72,6 +85,11 @@ fn score_fault(model: Model, fault: Text, logs: [LabelledLog]) -> FaultScore {
   claim result.right + result.mistakes.sum(mistake => mistake.logs) == result.total
 
   answers: List<Text> = logs.map(log => copy model.likeliest_fault(log.counts.value))
+  prove every name: Text {
+    answers.count(answer => answer == name)
+      == logs.count(log => model.predicts(log.counts.value, name))
+  }
+
   FaultScore {
     fault,
     right: answers.count(answer => answer == fault),

@@ -89,6 +89,7 @@ fn Purity.exceeds(self, other: Purity) -> Bool {
   require @denominator > 0, other.denominator > 0, @numerator >= 0, other.numerator >= 0
   claim result == is_above(exact(self), exact(other))
 
+  proof ranked_by_parts(exact(self), exact(other))
   whole = @numerator / @denominator
   other_whole = other.numerator / other.denominator
   if whole != other_whole { return whole > other_whole }

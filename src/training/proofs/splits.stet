@@ -8,6 +8,24 @@ spec fn squares(mix: WeightedMix) -> Int {
   mix.sum(weight => weight * weight)
 }
 
+// Two fractions are ranked by their whole parts, and then by their remainders.
+proof fn ranked_by_parts(a: Fraction, b: Fraction) {
+  require a.denominator > 0, b.denominator > 0, a.numerator >= 0, b.numerator >= 0
+
+  spec a_whole = a.numerator / a.denominator
+  spec b_whole = b.numerator / b.denominator
+  spec a_rest = (a.numerator % a.denominator) * b.denominator
+  spec b_rest = (b.numerator % b.denominator) * a.denominator
+  claim is_above(a, b) == if a_whole != b_whole { a_whole > b_whole } else { a_rest > b_rest }
+
+  spec unit = a.denominator * b.denominator
+  prove a.numerator * b.denominator == a_whole * unit + a_rest
+  prove b.numerator * a.denominator == b_whole * unit + b_rest
+  prove 0 <= a_rest < unit and 0 <= b_rest < unit
+  prove if a_whole > b_whole { a_whole * unit >= b_whole * unit + unit }
+  prove if b_whole > a_whole { b_whole * unit >= a_whole * unit + unit }
+}
+
 // The sweep
 
 spec fn point_of(log: Example, phrase: Size) -> Point {
@@ -177,6 +195,7 @@ proof fn sides_at(
   require are_points_of(points, logs, split.phrase), 0 <= at < points.size
   require points[at].count <= split.threshold, is_passed(split, points, at + 1)
   require are_mixes_at(low, high, points, at + 1, shape)
+  claim low_side(logs, split).size == at + 1 and high_side(logs, split).size == points.size - at - 1
   claim group(low_side(logs, split), shape.fault_count)
     == gini.Group { size: points[..at + 1].sum(point => point.weight), squares: squares(low) }
   claim group(high_side(logs, split), shape.fault_count) == gini.Group {
