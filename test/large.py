@@ -24,6 +24,12 @@ write_folder("many", (([phrases[n % 20]] + phrases[20 + n % 7::7], n % 20) for n
 report = run("train", "many", "--phrases", "phrases", "--max-depth", "19").stdout
 assert "Score on the held-back logs: 6,000 of 6,000 right (100%)" in report, report
 
+Path("weights").write_text("".join(f"{100 - fault} {fault}\n" for fault in range(20)))
+report = run("train", "many", "--phrases", "phrases", "--weights", "weights",
+             "--max-depth", "19").stdout
+assert "Score on the held-back logs: 6,000 of 6,000 right (100%)" in report, report
+assert report.count(" at weight ") == 20, report
+
 # The faults alternate as the count rises, so each split takes off one log.
 Path("phrases").write_text("aa")
 write_folder("chain", ((["a" * (n + 1)], n % 2) for n in range(2_000)))

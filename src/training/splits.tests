@@ -70,6 +70,13 @@ test "the greatest remainders of 100 times 2^26 logs can be compared" {
   expect purity.exceeds(less) and not less.exceeds(purity) and not purity.exceeds(purity)
 }
 
+test "a million logs of the greatest weight can be split" {
+  kinds = [example([0, 0], 0, 100), example([1, 1], 1, 100)]
+  var logs = List.filled_by(1_000_000, at => copy kinds[at % 2])
+  logs[0] = example([1, 0], 0, 100)
+  expect best_split(logs, two_phrases, 1) == Split { phrase: 1, threshold: 0 }
+}
+
 test "the split is the one that the plain version finds" (
   logs: List<SmallLog>,
   weights: SmallWeights,
