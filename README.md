@@ -25,15 +25,57 @@ Build it with `stet release -o out/fault-tree`.
 | Option | Meaning | Default |
 |-|-|-|
 | `--phrases FILE` | The phrases to count, one on each line. Equal gains go to the one listed first. | required |
+| `--weights FILE` | How much each fault counts. See [Weights](#weights). | all 1 |
 | `--max-depth N` | The most splits on any path | 4 |
 | `--min-leaf N` | The fewest training logs in any leaf | 2 |
 | `--hold-back N` | The percentage of the logs to keep for the score, from 0 to 99, rounded down to whole logs | 20 |
 | `--seed N` | Chooses which logs are held back. The same folder and seed give the same choice. | 1 |
-| `--save FILE` | Where to save the tree, with its phrases | not saved |
+| `--save FILE` | Where to save the tree, with its phrases and weights | not saved |
 
 A phrase that occurs in none of the logs, held back or not, may be misspelt. So each such phrase gets a line on standard error, in the order of the phrases file. The tree is still printed and saved, with all its phrases.
 
     fault-tree: warning: "line voltage dpi" occurs in no log
+
+## Weights
+
+A tree that counts every log alike may never name a fault that's rare but serious. To make a fault count for more, list it in a weights file. Each line is a whole number from 1 to 100, then spaces or tabs, then the fault's name, letter for letter. A fault that isn't listed weighs 1.
+
+    $ cat example/weights.txt
+    3 iced wire
+
+Each of that fault's training logs then counts 3 times, both in choosing the splits and in choosing a leaf's likely fault. `--min-leaf`, `--hold-back`, a leaf's mix and the score still count real logs. A saved tree keeps its weights, so `predict` doesn't need the file.
+
+A weight has a price, which is false alarms. To see it, train with and without the weights. The same logs are held back both times, so the scores can be compared. Under each fault, the score lists what its logs were taken for. Without weights, this small tree misses every iced wire:
+
+    $ out/fault-tree train example/logs --phrases example/phrases.txt --max-depth 1 --min-leaf 6 --hold-back 25
+    ...
+    Score on the held-back logs: 3 of 6 right (50%)
+        door jam: 2 of 2 right (100%)
+        iced wire: 0 of 3 right (0%)
+            3 taken for worn carbon strip
+        worn carbon strip: 1 of 1 right (100%)
+
+    $ out/fault-tree train example/logs --phrases example/phrases.txt --max-depth 1 --min-leaf 6 --hold-back 25 --weights example/weights.txt
+    Trained on 18 logs, with 6 held back.
+
+    if "pantograph arc" <= 1:
+        -> door jam (6 logs: 6 door jam)
+    else ("pantograph arc" > 1):
+        -> iced wire (12 logs: 5 iced wire at weight 3, 7 worn carbon strip)
+
+    Score on the held-back logs: 5 of 6 right (83%)
+        door jam: 2 of 2 right (100%)
+        iced wire: 3 of 3 right (100%)
+        worn carbon strip: 0 of 1 right (0%)
+            1 taken for iced wire
+
+The weighted fault's own row shows what was gained: 3 more iced wires are caught. The `taken for iced wire` lines under the other faults add up to its false alarms: 1, where there were none. Look at the other rows too, since a weight can move a split and so change other mistakes. The overall score often falls when the fault is rare.
+
+Any other line in the file, or a fault that's listed twice, is refused. The first bad line is named, and nothing is trained. A listed fault that labels none of the logs, held back or not, gets a warning after those about phrases.
+
+    fault-tree: warning: no log has the fault "iced wier"
+
+Trees that were saved before there were weights still give the same answers. But don't give a weighted tree to a build from before then, which would ignore its weights.
 
 ## Predicting
 
@@ -64,37 +106,40 @@ Phrases are counted in the events only, letter for letter and with overlaps. So 
 
 ## What's proved
 
-These hold for any phrases, events and labels, whenever the program gives an answer.
+These hold for any phrases, events, labels and weights, whenever the program gives an answer.
 - A phrase's count is the number of places where it starts in the log's events, overlapping or not. This relies on the proofs that come with Stet's `multi_search`. Picking the events out of a file is only tested.
-- Each split has the greatest Gini gain of all those that leave enough logs on both sides. Equal gains go to the phrase listed first, and then to the lower threshold. The tree stops only at the depth limit, or where no such split gains anything.
+- Each split has the greatest Gini gain of all those that leave enough real logs on both sides. In the gain, a log counts as many times as its fault's weight, or once if that isn't listed. Equal gains go to the phrase listed first, and then to the lower threshold. The tree stops only at the depth limit, or where no such split gains anything.
+- With a smallest leaf of 1, growing a tree from weighted logs gives the same splits as growing it from that many copies of each, and a leaf's copies of a fault number its logs times its weight. That the two trees then name the same faults is only tested.
 - A split's two sides together hold exactly its parent's logs, and each leaf's mix is that of the training logs that reach it.
 - No path is longer than the depth limit, and no leaf holds fewer logs than the minimum.
-- A log has exactly one route to a leaf, and each step of the evidence is true of its counts. The likely fault is the commonest in that leaf, and of those that tie, the first by name.
-- A trained tree lists exactly its training logs' faults, in order of name and with no repeats.
+- A log has exactly one route to a leaf, and each step of the evidence is true of its counts. The likely fault is the one with the most logs times weight in that leaf, and of those that tie, the first by name.
+- A trained tree lists exactly its training logs' faults, in order of name and with no repeats, and has the weight that was given for each.
 - Dividing the logs puts each in either the training share or the held-back share, at the size asked for. That the draw is fair is only tested.
 - The score has one row for each fault among the held-back logs. A row has the number of those logs, and how many of them the tree gets right. The rows add up to all the held-back logs, and all the right answers.
-- `train` grows the tree from exactly the logs that weren't held back, within the limits that it was given, and scores it on exactly the others. Any tree that it saves or writes as rules is that one. It trains nothing if it fails to read a log.
-- Whenever `train` grows a tree, and only then, it warns once of each phrase whose count is 0 in all the logs, held back or not, and of no other. The warnings are in the order of the phrases.
+- A row lists each other fault that its logs were taken for, with their number, the most first and then by name. Its right answers and mistakes add up to its logs.
+- `train` grows the tree from exactly the logs that weren't held back, with the limits and weights that it was given, and scores it on exactly the others. Any tree that it saves or writes as rules is that one. It trains nothing if it fails to read a log.
+- Whenever `train` grows a tree, and only then, it warns once of each phrase whose count is 0 in all the logs, held back or not, and of no other. The warnings are in the order of the phrases. It then warns of exactly the listed faults that label none of the logs, in the order of the weights.
 - `predict` follows the saved tree, with the counts of that tree's phrases in the log that it has just read.
 - `predict` never names a fault for a log in which it found no events. Telling events from blank lines and labels is only tested.
 - A tree's saved form reads back as the same tree.
 
-The proofs begin at the phrases, events and labels that were parsed, and end at the values that are turned into text or handed over to be saved.
+The proofs begin at the phrases, events, labels and weights that were parsed, and end at the values that are turned into text or handed over to be saved.
 
 ## What's checked at run time
 
-- Each time a tree is made or read, that it names only its own phrases and faults, that every leaf holds a log, and that its faults are in order of name with no repeats. A saved tree that breaks one of these is refused.
+- Each time a tree is made or read, that it names only its own phrases and faults, that every leaf holds a log, that its faults are in order of name with no repeats, and that any weights are from 1 to 100, with one for each fault. A saved tree that breaks one of these is refused.
 - Indexes and arithmetic, where they aren't proved. It isn't proved that the program never crashes.
 
 ## What's only tested
 
 - Finding the logs in a folder, and reading each just once even if links lead to it. A copy of a log counts as another log, so one may be trained on and the other scored.
-- Parsing logs, the phrases file and the command line.
-- The printed text, including the score's overall line and its percentages. For 3,000 logs and four held-back shares, the rules, the score, the warnings and every prediction are compared with a separate version in exact fractions.
+- Parsing logs, the phrases file, the weights file and the command line.
+- The printed text, including the order of a leaf's mix, and the score's overall line and its percentages. For 3,000 logs and four held-back shares, with and without weights, the rules, the score, the warnings and every prediction are compared with a separate version in exact fractions.
 - That `predict` answers for every well-formed log that has an event, and gives no warnings.
+- That a tree that was saved before there were weights still opens.
 - That `--save` never writes over an input or into the logs folder, even through a link.
 - That a crash or a full disk during a save leaves the old tree or the new one.
 
 ## Speed
 
-100,000 logs of 200 events each, with 200 phrases, train to depth 6 in about 8 seconds and 230 MB. Counting is slowest where a phrase overlaps itself all along an event, since each occurrence is read separately. Counting `aa` in 50 MB of `a` takes 2.5 seconds.
+100,000 logs of 200 events each, with 200 phrases, train to depth 6 in about 8 seconds and 230 MB, with or without weights. Counting is slowest where a phrase overlaps itself all along an event, since each occurrence is read separately. Counting `aa` in 50 MB of `a` takes 2.5 seconds.
