@@ -75,7 +75,7 @@ Any other line in the file, or a fault that's listed twice, is refused. The firs
 
     fault-tree: warning: no log has the fault "iced wier"
 
-Trees that were saved before there were weights still give the same answers. But don't give a weighted tree to a build from before then, which would ignore its weights.
+Trees that were saved before there were weights still give the same answers. A build from before then refuses a weighted tree, but can read one whose faults all weigh 1.
 
 ## Predicting
 

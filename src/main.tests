@@ -657,6 +657,7 @@ test "weights of 1 change nothing" with scenarios {
     expect run_command("{train_weighted} --save weighted")
       == run_command("train logs --phrases phrases --save plain")
     expect read_file("weighted") == read_file("plain")
+    expect read_file("plain") is some(contents) and not contents.contains("weights")
   })
 }
 
@@ -780,9 +781,10 @@ test "predict refuses a tree whose weights are damaged" with scenarios {
     ("[1,1]", "there has to be one weight for each fault"),
     ("[1,101,1]", `"weights[1]": must be 1 to 100`),
   )
-  with_saved_tree(() => {
-    write_file("damaged", (read_file("tree") else "").replace("[1,1,1]", weights))
-    expect run_command("predict damaged stormy")
+  with_ten_logs(() => {
+    expect run_command("{train_weighted} --hold-back 0 --save tree").exit_code == 0
+    write_file("damaged", (read_file("tree") else "").replace("[1,1,5]", weights))
+    expect run_command("predict damaged logs/01")
       == refused("damaged: this isn't a saved tree: {problem}")
   })
 }

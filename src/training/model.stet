@@ -36,7 +36,7 @@ pub fn absent_faults(weights: Weights, logs: [LabelledLog]) -> List<Text> {
 }
 
 // A tie in a leaf goes to the fault that's listed first, so that has to be the first by name.
-// Only a tree that was saved before there were weights has none.
+// If every fault weighs 1, the weights are left out, as in trees saved before there were any.
 pub data Model { phrases: List<Text>, faults: List<Text>, weights: List<Weight>?, root: Node }
   where root.fits(Shape { phrase_count: phrases.size, fault_count: faults.size }),
     "the tree doesn't fit its phrases and faults",
@@ -166,10 +166,11 @@ pub fn train(
 
   faults = faults_of(logs)
   shape = Shape { phrase_count: phrases.size, fault_count: faults.size }
+  fault_weights: List<Weight> = faults.map(fault => weights.get(fault) else 1)
   Model {
     phrases,
     faults,
-    weights: faults.map(fault => weights.get(fault) else 1),
+    weights: if fault_weights.all(weight => weight == 1) { none } else { fault_weights },
     root: tree.grow(examples_of(logs, faults, weights), shape, max_depth, min_leaf),
   }
 }
@@ -183,7 +184,7 @@ test "faults are numbered in sorted order, and too few logs are refused" {
   expect train(["arc"], logs, 1, 3) == Model {
     phrases: ["arc"],
     faults: ["door", "ice"],
-    weights: [1, 1],
+    weights: none,
     root: :leaf(Leaf { mix: [1, 2] }),
   }
 
