@@ -1,11 +1,15 @@
 # Notes
 
+## Open questions
+- **What if a log is in both the logs folder and the `--score-on` folder,** as with `train logs --score-on logs/december`, or by a hard link? The ticket would have it trained on and scored, which rule 5 forbids. Here it's held back, and the tree is grown from the rest. The command could be refused instead.
+- **Should `--score-on` refuse a labelled log that has no events?** Here it's scored with every count at 0, since the folder is read by the same rules as the logs folder. But `predict` refuses that log (rule 7), so the score has an answer for it that `predict` won't give.
+
 ## Rules that must always hold
 1. A phrase's count in a log is the number of places where it occurs in the log's events, whether or not those places overlap.
 2. Each split is the one with the greatest Gini gain, in which each training log counts as many times as its fault's weight. Equal gains go to the phrase listed first, and then to the lower threshold.
 3. Every log reaches exactly one leaf, and a split's two sides together hold exactly its parent's logs.
 4. No path is longer than the depth limit, and no leaf holds fewer real logs than the minimum.
-5. A log is either trained on or held back for the score, never both and never neither. Weights don't change which.
+5. A log is either trained on or held back for the score, never both and never neither. Weights don't change which. With `--score-on`, the held-back logs are exactly that folder's, even those that are also in the logs folder.
 6. A saved tree gives the same answers as the tree that was trained, and every step of the evidence that it gives is true of the log.
 7. `predict` never names a fault for a log that has no events.
 8. When a tree is grown, a phrase is warned of if, and only if, it occurs in none of the logs. A fault in the weights file is warned of if, and only if, it labels none of them.
@@ -13,6 +17,7 @@
 10. With `--min-leaf 1`, a weight of N gives the same splits and likely faults as N copies of each of that fault's training logs would.
 11. The score counts real logs, and each fault's right answers and mistakes add up to its held-back logs.
 12. A tree that's trained or saved with no weights is the same as one whose weights are all 1.
+13. The score agrees with each answer that `predict` gives for a scored log, with the tree that the same run saved.
 
 ## Other rules
 - A line such as `fault: iced wire`, anywhere in a log, labels it.
@@ -27,10 +32,11 @@
 - A weight is written in digits alone, so `05` is 5, and `+5` and `5.0` are refused. An ordinary space or a tab has to come right after it. A fault that's listed twice is refused even if both weights are the same. An empty weights file is allowed, and one that isn't UTF-8 is refused as a whole, with no line number.
 - A timestamp is `HH:MM`, with optional seconds, fraction and attached zone, and optionally after a `YYYY-MM-DD` date and a `T` or a space. Its value and the order of the events don't matter.
 - Training reads every file in and below the folder, except under names that begin with a dot. A file that has several names there, by symbolic or hard links, is one log. A link that leads to a folder, to nothing or out of the logs folder is refused.
-- If any training log is malformed, has no fault or has two different faults, each such log is named and nothing is trained.
-- Training is refused if fewer logs than the minimum leaf size are left after holding back.
-- The held-back logs are drawn at random from all the logs, not from each fault in turn. One whose fault was never trained on counts as wrong. Percentages are rounded down, and the saved tree is the one that was scored.
-- `--save` replaces an existing file, but refuses the phrases file, the weights file and anything inside the logs folder, even through a link. A tree of 128 levels or more can be printed, but not saved. If a save fails, the tree isn't printed either.
+- The `--score-on` folder is read by the same rules, so a link can't lead from one folder out to the other. It's refused if it's missing or holds no logs.
+- If any log in either folder is malformed, has no fault or has two different faults, each such log is named once and nothing is trained. What's wrong with the `--score-on` folder comes first.
+- Training is refused if fewer logs than the minimum leaf size are left after holding back. None are left if the `--score-on` folder is the logs folder, or contains it.
+- Without `--score-on`, the held-back logs are drawn at random from all the logs, not from each fault in turn. A held-back log whose fault was never trained on counts as wrong. Percentages are rounded down, and the saved tree is the one that was scored.
+- `--save` replaces an existing file, but refuses the phrases file, the weights file and anything inside the logs folder or the `--score-on` folder, even through a link. A tree of 128 levels or more can be printed, but not saved. If a save fails, the tree isn't printed either.
 - The warnings about phrases and faults come as soon as the tree is grown, so they're given even if saving or printing it then fails. If no tree is grown there are none, and `predict` never gives them.
 - A labelled log with no events is trained on or scored like any other, with every count at 0.
 - `predict` ignores a log's `fault:` lines, even if they're blank or disagree. It carries on past a bad log, names it at the end and exits with 1.
