@@ -6,6 +6,7 @@ import logs/trip
 import logs/weights
 import training/model { LabelledLog, Model, Weights }
 import training/saved
+import training/scoring { Division }
 
 // Why a command can't go on, with a line for each reason.
 pub data Refusal { reasons: List<Text> } where reasons.size > 0
@@ -147,4 +148,30 @@ pub fn read_labelled_logs(folder: Path, counter: Counter) -> List<LabelledLog> {
 
   if not reasons.is_empty() { fail Refusal { reasons } }
   logs
+}
+
+fn read_chosen_logs(folder: Path, counter: Counter) -> List<LabelledLog> {
+  logs = read_labelled_logs(folder, counter)
+  if logs.is_empty() {
+    fail refusal("{folder.text()}: there are no logs to score on")
+  }
+
+  logs
+}
+
+// Holds back the logs in `chosen`, and leaves those in `folder` for training. What's wrong with the
+// two folders is reported together.
+pub fn read_division(folder: Path, chosen: Path, counter: Counter) -> Division {
+  var reasons = List<Text>()
+  held_back = read_chosen_logs(chosen, counter) catch e {
+    reasons.append(e.reasons)
+    List<LabelledLog>()
+  }
+
+  training = read_labelled_logs(folder, counter) catch e {
+    fail Refusal { reasons: reasons + e.reasons }
+  }
+
+  if not reasons.is_empty() { fail Refusal { reasons } }
+  Division { training, held_back }
 }

@@ -3,6 +3,7 @@ import cli
 import file_details
 import io
 import system
+import logs/phrases { Counter }
 import report/evidence
 import report/rules
 import report/scores
@@ -22,14 +23,17 @@ type Command =
 type Logs = List<cli.File> where it.size > 0
 
 data Train {
-  phrases: cli.File,        // the phrases to count, one on each line
-  weights: cli.File?,       // how much each fault counts, as in "5 hot bearing" on each line
-  max_depth: Size = 4,      // the most splits on any path
-  min_leaf: LeafSize = 2,   // the fewest logs in any leaf
-  hold_back: Percent = 20,  // the percentage of the logs to keep for scoring
-  seed: u64 = 1,            // chooses which logs are held back
-  save: cli.File?,          // where to save the tree
-}
+  phrases: cli.File,       // the phrases to count, one on each line
+  weights: cli.File?,      // how much each fault counts, as in "5 hot bearing" on each line
+  max_depth: Size = 4,     // the most splits on any path
+  min_leaf: LeafSize = 2,  // the fewest logs in any leaf
+  hold_back: Percent?,     // the percentage of the logs to keep for scoring (20 by default)
+  seed: u64 = 1,           // chooses which logs are held back
+  score_on: cli.File?,     // a folder of labelled logs to score on, in place of --hold-back
+  save: cli.File?,         // where to save the tree
+} where hold_back is none or score_on is none, "--hold-back can't be given with --score-on"
+
+const default_hold_back = 20
 
 Command is cli.Cli
 Train is cli.Cli
@@ -100,11 +104,22 @@ fn warn_of_absent_faults(weights: Weights, logs: [LabelledLog]) {
   for fault in model.absent_faults(weights, logs) { warn_of_fault(fault) }
 }
 
+fn divided_logs(folder: Path, options: Train, counter: Counter) -> Division {
+  if options.score_on is some(chosen) {
+    return inputs.read_division(folder, chosen.path(), counter)
+  }
+
+  logs = inputs.read_labelled_logs(folder, counter)
+  scoring.divide(logs, options.hold_back else default_hold_back, options.seed)
+}
+
 fn train(folder: Path, options: Train) {
-  // The logs that were read are divided once, as the options say.
+  // Unless the logs to score on are chosen, those that were read are divided once, as the options
+  // say.
   claim before scoring.divide(logs, percent, seed) {
     not scoring.divide called
-      and percent == options.hold_back
+      and options.score_on is none
+      and percent == (options.hold_back else 20)
       and seed == options.seed
       and any inputs.read_labelled_logs(_, _) returned all_logs { logs == all_logs }
   }
@@ -114,7 +129,7 @@ fn train(folder: Path, options: Train) {
     not model.train called
       and max_depth == options.max_depth
       and min_leaf == options.min_leaf
-      and any scoring.divide(_, _, _) returned division { logs == division.training }
+      and any divided_logs(_, _, _) returned division { logs == division.training }
   }
 
   // Its phrases are those that were counted, in the order of their file.
@@ -134,7 +149,7 @@ fn train(folder: Path, options: Train) {
 
   // It's scored on exactly the others, and is the tree that's saved and printed.
   claim before scoring.score(scored, logs) {
-    (any scoring.divide(_, _, _) returned division { logs == division.held_back })
+    (any divided_logs(_, _, _) returned division { logs == division.held_back })
       and any model.train(_, _, _, _, _) returned grown { scored == grown }
   }
 
@@ -157,7 +172,9 @@ fn train(folder: Path, options: Train) {
   claim before warn_of_absent_phrases(checked, logs) {
     not warn_of_absent_phrases called
       and (any model.train(_, _, _, _, _) returned grown { checked == grown })
-      and any inputs.read_labelled_logs(_, _) returned all_logs { logs == all_logs }
+      and any divided_logs(_, _, _) returned division {
+        logs == division.training + division.held_back
+      }
   }
 
   // So are the faults that it was given weights for, after the phrases.
@@ -166,7 +183,9 @@ fn train(folder: Path, options: Train) {
     warn_of_absent_phrases called
       and not warn_of_absent_faults called
       and (any model.train(_, _, _, _, used) returned _ { identical(weights, used) })
-      and any inputs.read_labelled_logs(_, _) returned all_logs { logs == all_logs }
+      and any divided_logs(_, _, _) returned division {
+        logs == division.training + division.held_back
+      }
   }
 
   if options.save is some(file) { check_destination(file.path(), folder, options) }
@@ -178,8 +197,8 @@ fn train(folder: Path, options: Train) {
     Map()
   }
 
-  logs = inputs.read_labelled_logs(folder, inputs.counter_for(phrases, options.phrases.path()))
-  Division { training, held_back } = scoring.divide(logs, options.hold_back, options.seed)
+  counter = inputs.counter_for(phrases, options.phrases.path())
+  Division { training, held_back } = divided_logs(folder, options, counter)
   sizes = "{training.size.with_noun("log")}, with {held_back.size.with_commas()} held back"
   trained = model.train(
     phrases, training, options.max_depth, options.min_leaf, weights,
@@ -187,6 +206,7 @@ fn train(folder: Path, options: Train) {
     fail refusal("can't train on {sizes}, since --min-leaf is {options.min_leaf}")
   }
 
+  logs = training + held_back
   warn_of_absent_phrases(trained, logs)
   warn_of_absent_faults(weights, logs)
   if options.save is some(file) { save(trained, file.path()) }

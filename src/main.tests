@@ -746,6 +746,175 @@ test "the warnings name the listed faults that no log has, in order, whatever is
   })
 }
 
+const train_autumn = "train autumn --phrases phrases.txt --score-on december"
+const arc = "07:00 pantograph arc\n"
+
+fn with_autumn(scene: fn()) {
+  with_files([("phrases.txt", "pantograph arc\ndoor sensor timeout\n")], () => {
+    write_file("autumn/1.log", "{timeout}fault: door jam\n")
+    write_file("autumn/2.log", "{timeout}{timeout}fault: door jam\n")
+    write_file("autumn/3.log", "{timeout}{arc}fault: door jam\n")
+    write_file("autumn/4.log", "{arc}{arc}fault: iced wire\n")
+    write_file("autumn/5.log", "{arc.repeat(3)}fault: iced wire\n")
+    write_file("autumn/6.log", "{arc}{arc}{timeout}fault: iced wire\n")
+    scene()
+  })
+}
+
+fn write_december(folder: Str) {
+  write_file("{folder}/7.log", "{timeout.repeat(3)}fault: door jam\n")
+  write_file("{folder}/8.log", "{arc.repeat(4)}fault: iced wire\n")
+  write_file("{folder}/9.log", "{arc}fault: iced wire\n")
+}
+
+const autumn_rules = """
+  Trained on 6 logs, with 3 held back.
+
+  if "pantograph arc" <= 1:
+      -> door jam (3 logs: 3 door jam)
+  else ("pantograph arc" > 1):
+      -> iced wire (3 logs: 3 iced wire)
+
+
+  """
+
+const december_score = """
+  Score on the held-back logs: 2 of 3 right (66%)
+      door jam: 1 of 1 right (100%)
+      iced wire: 1 of 2 right (50%)
+          1 taken for door jam
+
+  """
+
+test "--score-on scores the chosen logs, as predict answers for them" with scenarios {
+  with_autumn(() => {
+    write_december("december")
+    expect run_command("{train_autumn} --save tree.json")
+      == CommandResult { stdout: autumn_rules + december_score }
+    expect run_command("predict tree.json december/7.log december/8.log december/9.log")
+      == CommandResult {
+        stdout: """
+          december/7.log: door jam
+              "pantograph arc" occurs 0 times (<= 1)
+              the leaf holds 3 logs: 3 door jam
+          december/8.log: iced wire
+              "pantograph arc" occurs 4 times (> 1)
+              the leaf holds 3 logs: 3 iced wire
+          december/9.log: door jam
+              "pantograph arc" occurs 1 time (<= 1)
+              the leaf holds 3 logs: 3 door jam
+
+          """,
+      }
+  })
+}
+
+test "--hold-back can't be given with --score-on, whatever its number" with scenarios {
+  with_autumn(() => {
+    write_december("december")
+    outcome = run_command("{train_autumn} --hold-back {each(0, 20, 99)}")
+    expect outcome.exit_code == 2 and outcome.stdout == ""
+    expect outcome.stderr.contains("--hold-back can't be given with --score-on")
+  })
+}
+
+test "a chosen log counts for the warnings, and its fault has a row even if it's new"
+    with scenarios {
+  with_autumn(() => {
+    write_file("phrases.txt", "pantograph arc\ndoor sensor timeout\naxle hot\nwheel slp\n")
+    write_file("december/7.log", "{timeout}fault: door jam\n")
+    write_file("december/week-2/8.log", "06:00 axle hot\n06:01 axle hot\nfault: hot bearing\n")
+    write_file("december/week-2/9.log", "06:00 axle hot\n{arc}{arc}fault: hot bearing\n")
+    write_file("december/.notes", "not a log\n")
+    stdout = autumn_rules + """
+      Score on the held-back logs: 1 of 3 right (33%)
+          door jam: 1 of 1 right (100%)
+          hot bearing: 0 of 2 right (0%)
+              1 taken for door jam
+              1 taken for iced wire
+
+      """
+    expect run_command("{train_autumn} --seed 7")
+      == CommandResult { stdout, stderr: warning("wheel slp") }
+
+    write_file("weights.txt", "5 hot bearing\n5 air leak\n")
+    expect run_command("{train_autumn} --weights weights.txt")
+      == CommandResult { stdout, stderr: warning("wheel slp") + fault_warning("air leak") }
+  })
+}
+
+test "chosen logs show a weight's gain as well as its price" with scenarios {
+  hot = "06:00 axle hot\n"
+  with_files([("phrases.txt", "axle hot\n"), ("weights.txt", "5 hot bearing\n")], () => {
+    write_file("autumn/1.log", "{timeout}fault: door jam\n")
+    write_file("autumn/2.log", "{timeout}{timeout}fault: door jam\n")
+    write_file("autumn/3.log", "{timeout}{hot}fault: door jam\n")
+    write_file("autumn/4.log", "{hot}{timeout}{timeout}fault: door jam\n")
+    write_file("autumn/5.log", "{hot}fault: hot bearing\n")
+    write_file("december/6.log", "{hot}{hot}fault: hot bearing\n")
+    write_file("december/7.log", "{timeout.repeat(3)}fault: door jam\n")
+    write_file("december/8.log", "{timeout}{hot}{timeout}fault: door jam\n")
+    expect run_command("{train_autumn} --weights weights.txt") == CommandResult {
+      stdout: """
+        Trained on 5 logs, with 3 held back.
+
+        if "axle hot" <= 0:
+            -> door jam (2 logs: 2 door jam)
+        else ("axle hot" > 0):
+            -> hot bearing (3 logs: 1 hot bearing at weight 5, 2 door jam)
+
+        Score on the held-back logs: 2 of 3 right (66%)
+            door jam: 1 of 2 right (50%)
+                1 taken for hot bearing
+            hot bearing: 1 of 1 right (100%)
+
+        """,
+    }
+  })
+}
+
+test "a chosen log with no events is scored with every count at 0" with scenarios {
+  with_autumn(() => {
+    write_december("december")
+    write_file("december/7.log", "fault: door jam\n")
+    expect run_command(train_autumn) == CommandResult { stdout: autumn_rules + december_score }
+  })
+}
+
+test "the bad logs in both folders are named, and nothing is trained or saved" with scenarios {
+  with_autumn(() => {
+    write_december("december")
+    write_file("december/9.log", arc)
+    unlabelled = refused(`december/9.log: there's no "fault: NAME" line`)
+    expect run_command("{train_autumn} --save tree.json") == unlabelled
+
+    for name in ["december/week-2/10.log", "autumn/1.log"] { write_file(name, "06:00\n") }
+    expect run_command("{train_autumn} --save tree.json") == CommandResult {
+      exit_code: 1,
+      stderr: unlabelled.stderr + """
+        fault-tree: december/week-2/10.log:1: there's no event after the timestamp
+        fault-tree: autumn/1.log:1: there's no event after the timestamp
+
+        """,
+    }
+
+    expect read_file("tree.json") is none
+  })
+}
+
+test "a --score-on folder that's missing or holds no logs is refused" with scenarios {
+  (file, problem) = each(
+    ("november/7.log", "no such file or folder"),
+    ("december", "it isn't a folder"),
+    ("december/.notes", "there are no logs to score on"),
+  )
+  with_autumn(() => {
+    write_file(file, "not a log\n")
+    expect run_command("{train_autumn} --save tree.json") == refused("december: {problem}")
+    expect read_file("tree.json") is none
+  })
+}
+
 test "a tree that was saved before there were weights gives the same answers" with scenarios {
   old_tree = concat([
     `{"phrases":["door sensor timeout","axle temperature high"],`,
