@@ -52,12 +52,13 @@ fn print(text: Str) {
 }
 
 fn check_destination(destination: Path, folder: Path, options: Train) {
-  (is_input, is_weights) = {
+  (is_input, is_weights, is_scored) = {
     // A save follows a link even if its target is missing, and `is_within` doesn't.
     target = file_details.resolve_link(destination)
     (
       io.is_same_file(target, options.phrases.path()) or io.is_within(target, folder),
       options.weights is some(file) and io.is_same_file(target, file.path()),
+      options.score_on is some(chosen) and io.is_within(target, chosen.path()),
     )
   } catch e {
     fail refusal(e.unquoted())
@@ -68,6 +69,9 @@ fn check_destination(destination: Path, folder: Path, options: Train) {
   }
 
   if is_weights { fail refusal("--save can't name the weights file") }
+  if is_scored {
+    fail refusal("--save can't name a file in the --score-on folder")
+  }
 }
 
 fn save(trained: Model, destination: Path) {

@@ -915,6 +915,18 @@ test "a --score-on folder that's missing or holds no logs is refused" with scena
   })
 }
 
+test "--save never writes into the --score-on folder" with scenarios {
+  destination = each("december/tree.json", "december/7.log", "autumn/../december/tree.json")
+  with_autumn(() => {
+    write_december("december")
+    before = read_file(destination)
+    expect run_command("{train_autumn} --save {destination}")
+      == refused("--save can't name a file in the --score-on folder")
+    expect read_file(destination) == before
+    expect run_command("{train_autumn} --save december.json").exit_code == 0
+  })
+}
+
 test "a tree that was saved before there were weights gives the same answers" with scenarios {
   old_tree = concat([
     `{"phrases":["door sensor timeout","axle temperature high"],`,

@@ -46,6 +46,18 @@ for destination in weights hard; do
   expect_text err "--save can't name the weights file"
 done
 
+cp -R logs chosen
+ln -s ../chosen links/chosen
+ln -s ../chosen/1 links/scored
+ln -s ../chosen/new links/unscored
+for destination in links/chosen/new links/scored links/unscored chosen/new; do
+  for folder in chosen links/chosen; do
+    expect_exit 1 "$PROGRAM" train logs --phrases phrases --score-on $folder --save $destination
+    expect_text err "--save can't name a file in the --score-on folder"
+  done
+done
+diff -r logs chosen
+
 ln -s ../tree links/tree
 expect_exit 0 "$PROGRAM" train logs --phrases phrases --save links/tree
 expect_text tree '"faults"'
