@@ -129,12 +129,12 @@ spec fn are_the_logs_read(logs: [LabelledLog]) -> Bool {
     and every i, call in read_labelled_log.calls { call.result == logs[i] }
 }
 
-// Reads each log in and below the folder once, however many names it has. A bad log is never
-// skipped, since that would change the tree, but all the bad ones are reported together.
-pub fn read_labelled_logs(folder: Path, counter: Counter) -> List<LabelledLog> {
+// Reads each log in and below the folder that hasn't been seen yet, under any name. A bad log is
+// never skipped, since that would change the tree, but all the bad ones are reported together.
+fn read_unseen_logs(folder: Path, counter: Counter, edit seen: Set<FileId>) -> List<LabelledLog> {
   claim if succeeds { are_the_logs_read(result) }
 
-  var logs = List<LabelledLog>(), reasons = List<Text>(), seen = Set<FileId>()
+  var logs = List<LabelledLog>(), reasons = List<Text>()
   for entry in log_entries(folder) {
     invariant if reasons.is_empty() { are_the_logs_read(logs) }
 
@@ -150,8 +150,16 @@ pub fn read_labelled_logs(folder: Path, counter: Counter) -> List<LabelledLog> {
   logs
 }
 
-fn read_chosen_logs(folder: Path, counter: Counter) -> List<LabelledLog> {
-  logs = read_labelled_logs(folder, counter)
+// Reads each log in and below the folder once, however many names it has.
+pub fn read_labelled_logs(folder: Path, counter: Counter) -> List<LabelledLog> {
+  claim if succeeds { are_the_logs_read(result) }
+
+  var seen = Set<FileId>()
+  read_unseen_logs(folder, counter, edit seen)
+}
+
+fn read_chosen_logs(folder: Path, counter: Counter, edit seen: Set<FileId>) -> List<LabelledLog> {
+  logs = read_unseen_logs(folder, counter, edit seen)
   if logs.is_empty() {
     fail refusal("{folder.text()}: there are no logs to score on")
   }
@@ -159,16 +167,17 @@ fn read_chosen_logs(folder: Path, counter: Counter) -> List<LabelledLog> {
   logs
 }
 
-// Holds back the logs in `chosen`, and leaves those in `folder` for training. What's wrong with the
-// two folders is reported together.
+// Holds back the logs in `chosen`, and leaves the others in `folder` for training. The chosen ones
+// are read first, so a log that's in both is only held back. What's wrong with the two folders is
+// reported together.
 pub fn read_division(folder: Path, chosen: Path, counter: Counter) -> Division {
-  var reasons = List<Text>()
-  held_back = read_chosen_logs(chosen, counter) catch e {
+  var reasons = List<Text>(), seen = Set<FileId>()
+  held_back = read_chosen_logs(chosen, counter, edit seen) catch e {
     reasons.append(e.reasons)
     List<LabelledLog>()
   }
 
-  training = read_labelled_logs(folder, counter) catch e {
+  training = read_unseen_logs(folder, counter, edit seen) catch e {
     fail Refusal { reasons: reasons + e.reasons }
   }
 

@@ -54,6 +54,27 @@ test "each log that isn't hidden is read once, however many names it has" (entri
   expect faults_read().sorted() == Set.of(visible.map(name => name.fault)).keys().sorted()
 }
 
+test "each log is either held back or trained on, wherever its other names are" (entries: Entries) {
+  // A symbolic link can't leave its folder, so the chosen folder has only hard links.
+  folder = io.Folder.open_or_create("logs")
+  names = fill(folder, entries)
+  folder.make_folders("month")
+  folder.save("month/own", "fault: own")
+  var chosen = Set.of<Text>(["own"])
+  for number, name in names {
+    if entries[number] is (:late, :file) {
+      file_details.make_hard_link_in(folder, name.path, "month/{number}")
+      chosen.add(name.fault)
+    }
+  }
+
+  visible = Set.of(names.filter(name => not name.path.starts_with(".")).map(name => name.fault))
+  division = read_division("logs", "logs/month", Counter(["arc"]))
+  expect division.held_back.map(log => log.fault).sorted() == chosen.keys().sorted()
+  expect division.training.map(log => log.fault).sorted()
+    == visible.difference(chosen).keys().sorted()
+}
+
 test "two files that say the same are two logs" {
   for name in ["logs/1", "logs/2"] { Fs.write_file(name, "06:00 arc\nfault: ice") }
   expect faults_read() == ["ice", "ice"]

@@ -915,6 +915,27 @@ test "a --score-on folder that's missing or holds no logs is refused" with scena
   })
 }
 
+test "chosen logs that are inside the logs folder aren't trained on" with scenarios {
+  train_rest = "train autumn --phrases phrases.txt --score-on autumn/december"
+  with_autumn(() => {
+    write_december("autumn/december")
+    expect run_command(train_rest) == CommandResult { stdout: autumn_rules + december_score }
+
+    write_file("autumn/december/9.log", arc)
+    expect run_command(train_rest)
+      == refused(`autumn/december/9.log: there's no "fault: NAME" line`)
+  })
+}
+
+test "nothing is left to train on if the --score-on folder has all the logs" with scenarios {
+  folder = each("autumn", "autumn/december")
+  with_autumn(() => {
+    write_december("autumn/december")
+    expect run_command("train {folder} --phrases phrases.txt --score-on autumn")
+      == refused("can't train on 0 logs, with 9 held back, since --min-leaf is 2")
+  })
+}
+
 test "--save never writes into the --score-on folder" with scenarios {
   destination = each("december/tree.json", "december/7.log", "autumn/../december/tree.json")
   with_autumn(() => {

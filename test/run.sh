@@ -71,6 +71,24 @@ ln -s 4 trips/latest
 expect_exit 0 "$PROGRAM" train trips --phrases phrases --hold-back 25
 diff without_link out
 
+# Nor can a second name get a chosen log trained on.
+mkdir month
+ln trips/4 month/last
+expect_exit 0 "$PROGRAM" train trips --phrases phrases --score-on month
+expect_text out 'Trained on 3 logs, with 1 held back.'
+expect_text out '(3 logs: 1 f1, 1 f2, 1 f3)'
+
+ln -s trips alias
+expect_exit 1 "$PROGRAM" train trips --phrases phrases --score-on alias
+expect_text err "can't train on 0 logs, with 4 held back"
+
+# A symbolic link can't lead from either folder to the other.
+ln -s ../trips/1 month/first
+ln -s ../month/last trips/december
+expect_exit 1 "$PROGRAM" train trips --phrases phrases --score-on month
+expect_text err 'month/first: access is denied'
+expect_text err 'trips/december: access is denied'
+
 printf 'fault: elsewhere\n' > outside
 ln -s ../outside logs/3
 expect_exit 1 "$PROGRAM" train logs --phrases phrases
