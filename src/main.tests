@@ -936,6 +936,43 @@ test "nothing is left to train on if the --score-on folder has all the logs" wit
   })
 }
 
+test "--score-on is like training without the chosen logs, and then predicting them" (
+  training: DrawnLogs,
+  chosen: DrawnLogs,
+  is_inside: Bool,
+  seed: u64,
+) with scenarios {
+  with_depot(() => {
+    write_file("weights", "3 f1")
+    options = "--phrases phrases --weights weights --min-leaf 1"
+    for number, log in training { write_log("all/{number}", log) }
+    expect run_command("train all {options} --hold-back 0 --save plain").exit_code == 0
+
+    folder = if is_inside { "all/month" } else { "month" }
+    for number, log in chosen { write_log("{folder}/{number}", log) }
+    report =
+      run_command("train all {options} --score-on {folder} --seed {seed} --save scored").stdout
+    expect read_file("scored") == read_file("plain")
+
+    var answers = List<(Int, Text)>()
+    for number, log in chosen {
+      // A log with no events is scored, but `predict` needs one. This one changes no count.
+      name = "{folder}/{number}"
+      if log.arcs + log.timeouts == 0 { write_file(name, "06:00 departed") }
+      answer = run_command("predict scored {name}").stdout.lines()[0]
+      answers.push((log.fault, answer.trim_prefix("{name}: ")))
+    }
+
+    right = answers.count(((fault, answer)) => answer == "f{fault}")
+    expect report.contains("\nScore on the held-back logs: {right} of {chosen.size} right")
+    for fault, own in answers.group_by(((fault, _)) => fault) {
+      expect report.contains(
+        "\n    f{fault}: {own.count(((_, answer)) => answer == "f{fault}")} of {own.size} right"
+      )
+    }
+  })
+}
+
 test "--save never writes into the --score-on folder" with scenarios {
   destination = each("december/tree.json", "december/7.log", "autumn/../december/tree.json")
   with_autumn(() => {

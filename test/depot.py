@@ -134,21 +134,12 @@ def held_back_names(options):
     return set(re.findall(r"^    (logs/\d+): 0 of 1 right", report, re.MULTILINE))
 
 
-logs, eventless = write_logs()
-Path("phrases").write_text("\n".join(PHRASES))
-Path("twins").mkdir()
-for name, _, _ in logs:
-    Path("twins", Path(name).name).write_text(f"fault: {name}\n")
-Path("weights").write_text("".join(f"{weight} {fault}\n" for fault, weight in WEIGHTS.items()))
-
-for (percent, seed), weights in product([(0, 1), (20, 1), (55, 7), (99, 2)], [{}, WEIGHTS]):
-    options = ["--hold-back", str(percent), "--seed", str(seed)]
-    drawn, leaves = held_back_names(options), []
-    training = [log for log in logs if log[0] not in drawn]
-    held_back = [log for log in logs if log[0] in drawn]
-    assert len(held_back) == LOG_COUNT * percent // 100, options
+def check(options, weights, scored_names):
+    """Checks the report, the warnings and the saved tree, given the logs to be held back."""
+    training = [log for log in logs if log[0] not in scored_names]
+    held_back, leaves = [log for log in logs if log[0] in scored_names], []
     if weights:
-        options += ["--weights", "weights"]
+        options = options + ["--weights", "weights"]
 
     expected = (f"Trained on {len(training):,} logs, with {len(held_back):,} held back.\n\n"
                 f"{grow(training, weights, [], leaves)}\n{score(held_back, leaves)}")
@@ -163,3 +154,25 @@ for (percent, seed), weights in product([(0, 1), (20, 1), (55, 7), (99, 2)], [{}
     expected = "".join(answer(log, leaves) for log in logs if log[0] not in eventless)
     assert answers == expected, f"{options}: predictions differ"
     assert refusals == "".join(f"fault-tree: {name}: the log has no events\n" for name in eventless)
+
+
+logs, eventless = write_logs()
+Path("phrases").write_text("\n".join(PHRASES))
+Path("twins").mkdir()
+for name, _, _ in logs:
+    Path("twins", Path(name).name).write_text(f"fault: {name}\n")
+Path("weights").write_text("".join(f"{weight} {fault}\n" for fault, weight in WEIGHTS.items()))
+
+for (percent, seed), weights in product([(0, 1), (20, 1), (55, 7), (99, 2)], [{}, WEIGHTS]):
+    options = ["--hold-back", str(percent), "--seed", str(seed)]
+    drawn = held_back_names(options)
+    assert len(drawn) == LOG_COUNT * percent // 100, options
+    check(options, weights, drawn)
+
+# These are chosen by hard links, and include every hot bearing, so that's never trained on.
+chosen = {name for at, (name, _, fault) in enumerate(logs) if at % 4 == 0 or fault == "hot bearing"}
+Path("month").mkdir()
+for name in chosen:
+    os.link(name, Path("month", Path(name).name))
+for weights in [{}, WEIGHTS]:
+    check(["--score-on", "month"], weights, chosen)

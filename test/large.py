@@ -30,6 +30,12 @@ report = run("train", "many", "--phrases", "phrases", "--weights", "weights",
 assert "Score on the held-back logs: 6,000 of 6,000 right (100%)" in report, report
 assert report.count(" at weight ") == 20, report
 
+write_folder("many/month", (([phrases[n % 20]], n % 20) for n in range(10_000)))
+report = run("train", "many", "--phrases", "phrases", "--score-on", "many/month",
+             "--max-depth", "19").stdout
+assert report.startswith("Trained on 30,000 logs, with 10,000 held back."), report
+assert "Score on the held-back logs: 10,000 of 10,000 right (100%)" in report, report
+
 # The faults alternate as the count rises, so each split takes off one log.
 Path("phrases").write_text("aa")
 write_folder("chain", ((["a" * (n + 1)], n % 2) for n in range(2_000)))
