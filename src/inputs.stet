@@ -134,9 +134,15 @@ spec fn are_the_logs_read(logs: [LabelledLog]) -> Bool {
 fn read_unseen_logs(folder: Path, counter: Counter, edit seen: Set<FileId>) -> List<LabelledLog> {
   claim if succeeds { are_the_logs_read(result) }
 
+  // No file is read if it was seen before, and each one that's found is seen from then on.
+  claim before read_labelled_log(_, _) { last file_id(_) returned id and not (old seen).has(id) }
+  claim every file_id(_) returned id { seen.has(id) }
+
   var logs = List<LabelledLog>(), reasons = List<Text>()
   for entry in log_entries(folder) {
     invariant if reasons.is_empty() { are_the_logs_read(logs) }
+    invariant every file_id(_) returned id { seen.has(id) }
+    invariant every id in old seen { seen.has(id) }
 
     {
       is_new = seen.add(file_id(entry))
@@ -171,6 +177,17 @@ fn read_chosen_logs(folder: Path, counter: Counter, edit seen: Set<FileId>) -> L
 // are read first, so a log that's in both is only held back. What's wrong with the two folders is
 // reported together.
 pub fn read_division(folder: Path, chosen: Path, counter: Counter) -> Division {
+  claim if succeeds { are_the_logs_read(result.held_back + result.training) }
+  claim if succeeds {
+    result.held_back.size > 0
+      and any read_chosen_logs(_, _, _) returned logs { result.held_back == logs }
+  }
+
+  // No file is read twice, so none is both trained on and scored.
+  claim before read_labelled_log(_, _) {
+    last file_id(_) returned id and file_id.calls.count(call => call.result == id) == 1
+  }
+
   var reasons = List<Text>(), seen = Set<FileId>()
   held_back = read_chosen_logs(chosen, counter, edit seen) catch e {
     reasons.append(e.reasons)

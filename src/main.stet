@@ -109,6 +109,14 @@ fn warn_of_absent_faults(weights: Weights, logs: [LabelledLog]) {
 }
 
 fn divided_logs(folder: Path, options: Train, counter: Counter) -> Division {
+  claim if succeeds {
+    if options.score_on is none {
+      any scoring.divide(_, _, _) returned drawn { result == drawn }
+    } else {
+      any inputs.read_division(_, _, _) returned chosen { result == chosen }
+    }
+  }
+
   if options.score_on is some(chosen) {
     return inputs.read_division(folder, chosen.path(), counter)
   }
@@ -128,6 +136,8 @@ fn train(folder: Path, options: Train) {
       and any inputs.read_labelled_logs(_, _) returned all_logs { logs == all_logs }
   }
 
+  claim before divided_logs(_, given, _) { not divided_logs called and given == options }
+
   // The tree is grown from exactly the logs that weren't held back, within the options' limits.
   claim before model.train(_, logs, max_depth, min_leaf, _) {
     not model.train called
@@ -139,7 +149,7 @@ fn train(folder: Path, options: Train) {
   // Its phrases are those that were counted, in the order of their file.
   claim before model.train(phrases, _, _, _, _) {
     (any inputs.read_phrases(_) returned listed { phrases == listed })
-      and every inputs.read_labelled_logs(_, counter) returned _ { phrases == counter.phrases() }
+      and every inputs.read_unseen_logs(_, counter, _) returned _ { phrases == counter.phrases() }
   }
 
   // Its weights are those of the weights file, or none if there isn't one.
