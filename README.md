@@ -1,6 +1,6 @@
 # Fault Tree Trainer
 
-`fault-tree` counts event phrases in labelled trip logs, and grows a small decision tree on the counts. It prints the tree as nested rules, scores it on logs that it held back, and can save it to find the likely fault in new logs.
+`fault-tree` counts event phrases in labelled trip logs, and grows a small decision tree on the counts. It prints the tree as nested rules, scores it on logs that it held back or that you chose, and can save it to find the likely fault in new logs.
 
 Build it with `stet release -o out/fault-tree`.
 
@@ -30,11 +30,33 @@ Build it with `stet release -o out/fault-tree`.
 | `--min-leaf N` | The fewest training logs in any leaf | 2 |
 | `--hold-back N` | The percentage of the logs to keep for the score, from 0 to 99, rounded down to whole logs | 20 |
 | `--seed N` | Chooses which logs are held back. The same folder and seed give the same choice. | 1 |
+| `--score-on FOLDER` | The logs to score on, in place of a random draw. See [Choosing the logs for the score](#choosing-the-logs-for-the-score). | drawn at random |
 | `--save FILE` | Where to save the tree, with its phrases and weights | not saved |
 
 A phrase that occurs in none of the logs, held back or not, may be misspelt. So each such phrase gets a line on standard error, in the order of the phrases file. The tree is still printed and saved, with all its phrases.
 
     fault-tree: warning: "line voltage dpi" occurs in no log
+
+## Choosing the logs for the score
+
+The random draw often leaves a rare fault out of the score. To choose the logs yourself, such as the latest month's, put them in a folder and name it with `--score-on`.
+
+    $ out/fault-tree train example/logs --phrases example/phrases.txt --score-on example/january
+    Trained on 24 logs, with 3 held back.
+    ...
+    Score on the held-back logs: 2 of 3 right (66%)
+        door jam: 1 of 1 right (100%)
+        hot bearing: 0 of 1 right (0%)
+            1 taken for door jam
+        iced wire: 1 of 1 right (100%)
+
+That folder's logs are then the held-back logs. A fault that was never trained on, like the hot bearing here, still gets its row and counts as wrong. Nothing is drawn, so `--seed` has no effect, and giving `--hold-back` too is a wrong command line.
+
+The folder is read like the logs folder. If it's missing or holds no logs, or a log in it is malformed or has no fault, nothing is trained or saved. `--save` can't name a file inside it.
+
+No log is both trained on and scored. So the folder may be inside the logs folder, as in `train logs --score-on logs/december`, and the tree is then grown from the rest. But a copy of a log counts as another log, so move the chosen logs rather than copying them, or the score will flatter the tree.
+
+The score agrees with what `predict` says of each log, except that a labelled log with no events is scored with every count at 0, and `predict` refuses it.
 
 ## Weights
 
@@ -114,7 +136,8 @@ These hold for any phrases, events, labels and weights, whenever the program giv
 - No path is longer than the depth limit, and no leaf holds fewer logs than the minimum.
 - A log has exactly one route to a leaf, and each step of the evidence is true of its counts. The likely fault is the one with the most logs times weight in that leaf, and of those that tie, the first by name.
 - A trained tree lists exactly its training logs' faults, in order of name and with no repeats, and has the weight that was given for each.
-- Dividing the logs puts each in either the training share or the held-back share, at the size asked for. That the draw is fair is only tested.
+- The random draw puts each log in either the training share or the held-back share, at the size asked for. That the draw is fair is only tested.
+- With `--score-on`, nothing is drawn, and at least one log is held back. Each log that's read is either trained on or held back, and no file is read twice, even if it's in both folders. Telling which names lead to one file, and that the held-back logs are exactly that folder's, are only tested.
 - The score has one row for each fault among the held-back logs. A row has the number of those logs, and how many of them the tree gets right. The rows add up to all the held-back logs, and all the right answers.
 - A row lists each other fault that its logs were taken for, with their number, the most first and then by name. Its right answers and mistakes add up to its logs.
 - `train` grows the tree from exactly the logs that weren't held back, with the limits and weights that it was given, and scores it on exactly the others. Any tree that it saves or writes as rules is that one. It trains nothing if it fails to read a log.
@@ -134,12 +157,12 @@ The proofs begin at the phrases, events, labels and weights that were parsed, an
 
 - Finding the logs in a folder, and reading each just once even if links lead to it. A copy of a log counts as another log, so one may be trained on and the other scored.
 - Parsing logs, the phrases file, the weights file and the command line.
-- The printed text, including the order of a leaf's mix, and the score's overall line and its percentages. For 3,000 logs and four held-back shares, with and without weights, the rules, the score, the warnings and every prediction are compared with a separate version in exact fractions.
+- The printed text, including the order of a leaf's mix, and the score's overall line and its percentages. For 3,000 logs, with four held-back shares and a chosen folder, each with and without weights, the rules, the score, the warnings and every prediction are compared with a separate version in exact fractions.
 - That `predict` answers for every well-formed log that has an event, and gives no warnings.
 - That a tree that was saved before there were weights still opens.
-- That `--save` never writes over an input or into the logs folder, even through a link.
+- That `--save` never writes over an input or into the logs folder or the `--score-on` folder, even through a link.
 - That a crash or a full disk during a save leaves the old tree or the new one.
 
 ## Speed
 
-100,000 logs of 200 events each, with 200 phrases, train to depth 6 in about 8 seconds and 230 MB, with or without weights. Counting is slowest where a phrase overlaps itself all along an event, since each occurrence is read separately. Counting `aa` in 50 MB of `a` takes 2.5 seconds.
+100,000 logs of 200 events each, with 200 phrases, train to depth 6 in about 8 seconds and 230 MB, with or without weights. A `--score-on` folder's logs take about as much memory each as the others. Counting is slowest where a phrase overlaps itself all along an event, since each occurrence is read separately. Counting `aa` in 50 MB of `a` takes 2.5 seconds.
