@@ -54,7 +54,7 @@ That folder's logs are then the held-back logs. A fault that was never trained o
 
 The folder is read like the logs folder. If it's missing or holds no logs, or a log in it is malformed or has no fault, nothing is trained or saved. `--save` can't name a file inside it.
 
-No log is both trained on and scored. So the folder may be inside the logs folder, as in `train logs --score-on logs/december`, and the tree is then grown from the rest. But a copy of a log counts as another log, so move the chosen logs rather than copying them, or the score will flatter the tree.
+No log is both trained on and scored, as long as the logs don't change while `train` runs. So the folder may be inside the logs folder, as in `train logs --score-on logs/december`, and the tree is then grown from the rest. But a copy of a log counts as another log, so move the chosen logs rather than copying them, or the score will flatter the tree.
 
 The score agrees with what `predict` says of each log, except that a labelled log with no events is scored with every count at 0, and `predict` refuses it.
 
@@ -128,25 +128,37 @@ Phrases are counted in the events only, letter for letter and with overlaps. So 
 
 ## What's proved
 
-These hold for any phrases, events, labels and weights, whenever the program gives an answer.
-- A phrase's count is the number of places where it starts in the log's events, overlapping or not. This relies on the proofs that come with Stet's `multi_search`. Picking the events out of a file is only tested.
-- Each split has the greatest Gini gain of all those that leave enough real logs on both sides. In the gain, a log counts as many times as its fault's weight, or once if that isn't listed. Equal gains go to the phrase listed first, and then to the lower threshold. The tree stops only at the depth limit, or where no such split gains anything.
-- With a smallest leaf of 1, growing a tree from weighted logs gives the same splits as growing it from that many copies of each, and a leaf's copies of a fault number its logs times its weight. That the two trees then name the same faults is only tested.
-- A split's two sides together hold exactly its parent's logs, and each leaf's mix is that of the training logs that reach it.
-- No path is longer than the depth limit, and no leaf holds fewer logs than the minimum.
-- A log has exactly one route to a leaf, and each step of the evidence is true of its counts. The likely fault is the one with the most logs times weight in that leaf, and of those that tie, the first by name.
-- A trained tree lists exactly its training logs' faults, in order of name and with no repeats, and has the weight that was given for each.
-- The random draw puts each log in either the training share or the held-back share, at the size asked for. That the draw is fair is only tested.
-- With `--score-on`, nothing is drawn, and at least one log is held back. Each log that's read is either trained on or held back, and no file is read twice, even if it's in both folders. Telling which names lead to one file, and that the held-back logs are exactly that folder's, are only tested.
-- The score has one row for each fault among the held-back logs. A row has the number of those logs, and how many of them the tree gets right. The rows add up to all the held-back logs, and all the right answers.
-- A row lists each other fault that its logs were taken for, with their number, the most first and then by name. Its right answers and mistakes add up to its logs.
-- `train` grows the tree from exactly the logs that weren't held back, with the limits and weights that it was given, and scores it on exactly the others. Any tree that it saves or writes as rules is that one. It trains nothing if it fails to read a log.
-- Whenever `train` grows a tree, and only then, it warns once of each phrase whose count is 0 in all the logs, held back or not, and of no other. The warnings are in the order of the phrases. It then warns of exactly the listed faults that label none of the logs, in the order of the weights.
-- `predict` follows the saved tree, with the counts of that tree's phrases in the log that it has just read.
-- `predict` never names a fault for a log in which it found no events. Telling events from blank lines and labels is only tested.
-- A tree's saved form reads back as the same tree.
+These rules hold for any phrases, events, labels and weights, whenever the program gives an answer. The proofs begin after the files are found and parsed, and end before an answer is turned into text or written to disk. Those outer steps are [only tested](#whats-only-tested).
 
-The proofs begin at the phrases, events, labels and weights that were parsed, and end at the values that are turned into text or handed over to be saved.
+Counting
+- A phrase's count is the number of places where it starts in the log's events, overlapping or not. This relies on the proofs that come with Stet's `multi_search`.
+
+Holding logs back
+- Each log that's read is either trained on or held back. If one fails to be read, nothing is trained.
+- The random draw holds back the share that was asked for. That the draw is fair is only tested.
+- With `--score-on`, nothing is drawn, at least one log is held back, and a file that's recognized as being in both folders is read just once. Recognizing it, and that the held-back logs are exactly that folder's, are only tested. Both can go wrong if the logs change during the run.
+- `train` grows the tree from exactly the logs that weren't held back, with the limits and weights that it was given, and scores it on exactly the others. That's the tree that it prints and saves.
+
+The tree
+- Each split has the greatest Gini gain of those that leave at least `--min-leaf` logs on each side. In the gain, a log counts as many times as its fault's weight. Equal gains go to the phrase listed first, and then to the lower threshold.
+- The tree stops only at the depth limit, or where no such split gains anything.
+- No path is longer than the depth limit, and no leaf holds fewer logs than the minimum.
+- A split's two sides together hold exactly its parent's logs, and each leaf's mix is that of the training logs that reach it.
+- A leaf's likely fault is the one with the most logs times weight, and of those that tie, the first by name. It's proved that the score uses that fault, but only tested that the rules and `predict` print it.
+- With `--min-leaf 1`, a weight of N gives the same splits as N copies of each of that fault's training logs would, and counts for as much in each leaf. That the two trees then name the same faults is only tested.
+- A tree lists each of its training logs' faults once, in order of name, with the weight that was given for it. It lists no other fault.
+- A saved tree reads back as the same tree.
+
+The score
+- There's one row for each fault among the held-back logs, with the number of its logs and how many of them the tree gets right. The rows add up to all the held-back logs, and all the right answers.
+- A row lists each other fault that its logs were taken for, and how often, with the most first and then by name. Its right answers and mistakes add up to its logs.
+
+Warnings
+- `train` warns only when it has grown a tree. It then warns once of each phrase that occurs in no log, and after that of each weighted fault that labels no log, in the order that they were listed. Held-back logs count here too, and nothing else is warned of.
+
+Predicting
+- `predict` counts the saved tree's phrases in each log, and follows that tree. A log has exactly one route to a leaf, and each step of the evidence is true of its counts.
+- It never names a fault for a log in which it found no events.
 
 ## What's checked at run time
 
@@ -155,10 +167,10 @@ The proofs begin at the phrases, events, labels and weights that were parsed, an
 
 ## What's only tested
 
-- Finding the logs in a folder, and reading each just once even if links lead to it. A copy of a log counts as another log, so one may be trained on and the other scored.
-- Parsing logs, the phrases file, the weights file and the command line.
+- Finding all the logs in a folder, and telling when several names lead to one log. A copy of a log counts as another log, so one may be trained on and the other scored. A log that's saved again during the run may count twice too, if it's in both folders or a link leads to it.
+- Parsing the phrases file, the weights file, the command line and the logs, which includes telling events from timestamps, labels and blank lines.
 - The printed text, including the order of a leaf's mix, and the score's overall line and its percentages. For 3,000 logs, with four held-back shares and a chosen folder, each with and without weights, the rules, the score, the warnings and every prediction are compared with a separate version in exact fractions.
-- That `predict` answers for every well-formed log that has an event, and gives no warnings.
+- That `predict` answers for every well-formed log that has an event, agrees with the score, and gives no warnings.
 - That a tree that was saved before there were weights still opens.
 - That `--save` never writes over an input or into the logs folder or the `--score-on` folder, even through a link.
 - That a crash or a full disk during a save leaves the old tree or the new one.
