@@ -51,3 +51,50 @@ Each of these was seen, and could hurt a user, but may be what's wanted. None gi
 - **A weight does nothing if all its fault's logs are held back.** `50 hot bearing` with `--score-on january` saves the same tree as no weight does. The score shows 0 of 1, but not that the fault was never trained on. Choosing a rare fault's logs for the score makes this likelier.
 - **Names that look alike are different faults.** That includes a doubled or no-break space inside a name, and the two ways of encoding é. A weight then applies to only one of them.
 - **A zone that follows a space is part of the event.** In `2027-01-06 06:00:00 +0600 arc`, the phrase `06` is counted once.
+
+## 2027-01-07, a second review, at 7158668
+The code is the same as in the review above, so its findings still stand and aren't repeated.
+
+### What was tried
+- 600 drawn depots against the builds from before `--score-on` (4fa8ca1) and before weights (9e8e3eb). Reports and saved trees were the same as 4fa8ca1's, byte for byte. 9e8e3eb and this build read each other's unweighted trees alike, and 9e8e3eb refused the weighted ones.
+- In those depots, the counts that `predict` prints against a plain search, with up to 300 overlapping phrases of up to 70 characters, including non-ASCII and control characters. All agreed.
+- 3,000 seeds on 10 logs. Each log was held back from 567 to 630 times, where 600 is fair.
+- Odd numbers and paths on the command line, file names that aren't UTF-8, folders 1,500 deep, link loops, named pipes, UTF-16, NUL bytes and 20 forms of timestamp.
+- 200 rounds of three runs saving to one file, with one of them killed and `predict` reading it meanwhile, and a save that hit a file size limit. The saved tree was always whole.
+- A full or closed output, and 50,000 errors or warnings sent to a slow reader. None of those lines was lost.
+- Slow shapes: 2,000 phrases that each begin the next, a phrase of 200,000 letters, 30,000 Chinese phrases, 10,000 faults with 2,000 different counts, and 50,000 logs of noise to depth 1,000. Nothing panicked or took over 22 s.
+- Many logs saved again during a run, which found the bug below. File permissions are still untried, since this ran as root.
+
+### Bug
+**Logs are silently left out if they're saved again during a run.** The first review's bug 1 counts a log twice, and needs a link or one folder inside the other. This one loses logs, and needs neither.
+
+    mkdir logs; echo door > phrases
+    for n in $(seq 10000); do printf '06:00 door\nfault: door jam\n' > logs/$n.log; done
+    sed -i '' logs/*.log &   # saves each log again, with the same text
+    sleep 0.1; fault-tree train logs --phrases phrases
+
+- Right: `Trained on 8,000 logs, with 2,000 held back.`, or else a refusal. All 10,000 logs are there throughout, with the same text, and `ls` lists them all. Rule 5 in NOTES.md says that a log is trained on or held back, "never neither". README.md warns only that a log may count twice.
+- Seen: `Trained on 7,992 logs, with 1,997 held back.`, with exit code 0 and no warning. Each of 15 runs lost from 11 to 58 logs.
+
+With `--score-on`, saving just one log in each of two separate folders is enough, and it can change the tree. In another empty folder:
+
+    mkdir logs december; echo 'axle hot' > phrases
+    for n in 1 2 3 4; do printf '06:00 door\nfault: door jam\n' > logs/$n.log; done
+    printf '06:00 axle hot\nfault: hot bearing\n' | tee logs/0.log > december/0.log
+    { yes '06:00 door' | head -200; echo 'fault: door jam'; } > one
+    for n in $(seq 9999); do cp one december/$n.log; done
+    (sleep 0.1; sed -i '' december/0.log logs/0.log) &
+    fault-tree train logs --phrases phrases --min-leaf 1 --score-on december --save tree.json
+
+- Right: `Trained on 5 logs`, a split on "axle hot", and `hot bearing: 1 of 1 right`, as without the `sed`.
+- Seen, in 6 of 10 runs: `Trained on 4 logs`, a single leaf of door jam, and `hot bearing: 0 of 1 right`, with exit code 0 and no warning. So the tree can never name a hot bearing.
+- This was on ext4. It went wrong in exactly the runs where `ls -i` showed that logs/0.log had taken december/0.log's old inode number.
+
+### For the owner to decide
+Each of these follows README.md or NOTES.md, but could hurt a user, and none gives a warning. The first three are run in a copy of example/, after `fault-tree train logs --phrases phrases.txt --save tree.json`.
+- **`predict` takes two logs in one file for one trip,** even if it has two different `fault:` lines, which `train` would refuse. trip-01.log (worn carbon strip) followed by trip-02.log (door jam) gives iced wire. A log that's written twice into one file changes its answer for 6 of the 24 logs.
+- **A change of wording in new logs gives a confident wrong answer.** new/trip-25.log is an iced wire. With `Pantograph arc`, or two spaces between the words, it's a door jam, from a leaf of `7 logs: 7 door jam`. Matching letter for letter is settled, but only `train` warns of a phrase that's never found.
+- **`--save` replaces a log that's outside the two folders.** `--save new/trip-25.log` overwrote that log with the tree, and exited with 0.
+- **A count just above a threshold goes with logs that are far from it.** If hot bearings have "axle hot" twice and sensor faults have it 40 times, a new log with 3 is a sensor fault. The spec's "lower threshold" may mean this, or may mean only the lower of two different divisions.
+- **A tie is reported like any other answer.** A leaf with 1 door jam and 1 hot bearing gives `door jam` on `predict`'s first line, only because d comes before h. The tie shows only in the leaf's mix.
+- **A note after a label makes a new fault.** `fault: ice # checked by Jo` is a different fault from `ice`. So is `fault: ice` with NUL bytes or a Ctrl-Z right after it, as a crash or an old editor may leave.
