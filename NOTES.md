@@ -9,7 +9,7 @@
 2. Each split is the one with the greatest Gini gain, in which each training log counts as many times as its fault's weight. Equal gains go to the phrase listed first, and then to the lower threshold.
 3. Every log reaches exactly one leaf, and a split's two sides together hold exactly its parent's logs.
 4. No path is longer than the depth limit, and no leaf holds fewer real logs than the minimum.
-5. A log is either trained on or held back for the score, never both and never neither. Weights don't change which. With `--score-on`, the held-back logs are exactly that folder's, even those that are also in the logs folder.
+5. When `train` succeeds, each log that was there throughout is either trained on or held back for the score, once, and never both, even if logs are saved again during the run. Weights don't change which. With `--score-on`, the held-back logs are exactly that folder's, even those that are also in the logs folder, and a log that arrives there while the logs are being read is never trained on.
 6. A saved tree gives the same answers as the tree that was trained, and every step of the evidence that it gives is true of the log.
 7. `predict` never names a fault for a log that has no events.
 8. When a tree is grown, a phrase is warned of if, and only if, it occurs in none of the logs. A fault in the weights file is warned of if, and only if, it labels none of them.

@@ -54,9 +54,21 @@ That folder's logs are then the held-back logs. A fault that was never trained o
 
 The folder is read like the logs folder. If it's missing or holds no logs, or a log in it is malformed or has no fault, nothing is trained or saved. `--save` can't name a file inside it.
 
-No log is both trained on and scored, as long as the logs don't change while `train` runs. So the folder may be inside the logs folder, as in `train logs --score-on logs/december`, and the tree is then grown from the rest. But a copy of a log counts as another log, so move the chosen logs rather than copying them, or the score will flatter the tree.
+No log is both trained on and scored. So the folder may be inside the logs folder, as in `train logs --score-on logs/december`, and the tree is then grown from the rest. But a copy of a log counts as another log, so move the chosen logs rather than copying them, or the score will flatter the tree.
 
 The score agrees with what `predict` says of each log, except that a labelled log with no events is scored with every count at 0, and `predict` refuses it.
+
+## Logs that change during a run
+
+`train` lists the logs, reads them, and then checks that each is just as it was when it was listed. If one has been saved again, moved or removed, or has a new hard link or new permissions, it names the first such log, saves nothing and exits with 1. Run it again once the folders are quiet.
+
+    fault-tree: logs/trip-07.log: it has changed since it was read
+
+A new log that arrives after the listing is left for the next run, and hidden files can come and go. These limits are left:
+- A change after that check isn't noticed. The answer is for the logs as they were, so a training log that's moved to the `--score-on` folder while the tree is being grown has still been trained on.
+- A change is told by a file's inode number, size, number of links and times. One that keeps them all is missed, which can happen within a tick of the disk's clock (a few milliseconds, or 2 seconds on FAT), or on a network disk that caches them.
+- Each folder is listed twice, in case a log is on the move. One that's missing from both listings counts as arriving later. That can happen if a program saves it by removing it first.
+- A log that stays half written until the check is taken for a short trip.
 
 ## Weights
 
@@ -134,9 +146,10 @@ Counting
 - A phrase's count is the number of places where it starts in the log's events, overlapping or not. This relies on the proofs that come with Stet's `multi_search`.
 
 Holding logs back
-- Each log that's read is either trained on or held back. If one fails to be read, nothing is trained.
+- Each file that's listed is read just once, however many of its names are listed, and is either trained on or held back. If one fails to be read, nothing is trained.
+- Nothing is trained unless the check for changed logs passes, on all that was listed and after the last log is read. That it notices a change is only tested.
 - The random draw holds back the share that was asked for. That the draw is fair is only tested.
-- With `--score-on`, nothing is drawn, at least one log is held back, and a file that's recognized as being in both folders is read just once. Recognizing it, and that the held-back logs are exactly that folder's, are only tested. Both can go wrong if the logs change during the run.
+- With `--score-on`, nothing is drawn, at least one log is held back, and a file that's recognized as being in both folders is read just once. Recognizing it, and that the held-back logs are exactly that folder's, are only tested.
 - `train` grows the tree from exactly the logs that weren't held back, with the limits and weights that it was given, and scores it on exactly the others. That's the tree that it prints and saves.
 
 The tree
@@ -167,7 +180,8 @@ Predicting
 
 ## What's only tested
 
-- Finding all the logs in a folder, and telling when several names lead to one log. A copy of a log counts as another log, so one may be trained on and the other scored. A log that's saved again during the run may count twice too, if it's in both folders or a link leads to it.
+- Finding all the logs in a folder, and telling when several names lead to one log. A copy of a log counts as another log, so one may be trained on and the other scored.
+- That a run whose logs are saved again, moved, removed or added to gives an undisturbed run's answer or is refused. Each of those is tried before each of a run's file operations, and saving again is also tried on a real disk.
 - Parsing the phrases file, the weights file, the command line and the logs, which includes telling events from timestamps, labels and blank lines.
 - The printed text, including the order of a leaf's mix, and the score's overall line and its percentages. For 3,000 logs, with four held-back shares and a chosen folder, each with and without weights, the rules, the score, the warnings and every prediction are compared with a separate version in exact fractions.
 - That `predict` answers for every well-formed log that has an event, agrees with the score, and gives no warnings.

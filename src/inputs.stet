@@ -7,6 +7,7 @@ import logs/weights
 import training/model { LabelledLog, Model, Weights }
 import training/saved
 import training/scoring { Division }
+import ./folders { Entry, FileId, LogFile }
 
 // Why a command can't go on, with a line for each reason.
 pub data Refusal { reasons: List<Text> } where reasons.size > 0
@@ -86,40 +87,16 @@ pub fn read_new_log(path: Path, counter: Counter) -> CountedLog {
   log
 }
 
-fn read_labelled_log(path: Path, counter: Counter) -> LabelledLog {
+fn read_labelled_log(file: LogFile, counter: Counter) -> LabelledLog {
   claim if succeeds {
     any read_log(_, _, _) returned counted {
       result.counts.value == counted.counts and counted.fault == result.fault
     }
   }
 
-  log = read_log(path, counter, :checked)
-  fault = log.fault else fail refusal("{path.text()}: there's no \"fault: NAME\" line")
+  log = read_log(file.path, counter, :checked)
+  fault = log.fault else fail refusal("{file.path.text()}: there's no \"fault: NAME\" line")
   LabelledLog { counts: Frozen.of(log.counts), fault }
-}
-
-fn is_hidden(name: Str) -> Bool { name.split('/').any(part => part.starts_with(".")) }
-
-// Lists what's in and below the folder, in order of name. Symbolic links come last, so that adding
-// one doesn't move its log, and change which logs are held back.
-fn log_entries(folder: Path) -> List<io.WalkEntry> {
-  entries = io.walk(folder, below => not is_hidden(below)) catch e { fail refusal(e.unquoted()) }
-  entries
-    .filter(entry => entry.stat.kind is not :folder and not is_hidden(entry.name))
-    .sorted_by(entry => entry.stat.kind is :link)
-}
-
-// This is the same for all the names that lead to one file.
-data FileId { device: Int, inode: Int }
-
-fn file_id(entry: io.WalkEntry) -> FileId {
-  var stat = entry.stat
-  if stat.kind is :link {
-    target = io.stat(entry.path) catch e { fail refusal(e.unquoted()) }
-    stat = target else fail refusal(io.error(entry.path, :missing).unquoted())
-  }
-
-  FileId { device: stat.device, inode: stat.inode }
 }
 
 // No read has failed, and these are their results, in order.
@@ -129,26 +106,48 @@ spec fn are_the_logs_read(logs: [LabelledLog]) -> Bool {
     and every i, call in read_labelled_log.calls { call.result == logs[i] }
 }
 
-// Reads each log in and below the folder that hasn't been seen yet, under any name. A bad log is
-// never skipped, since that would change the tree, but all the bad ones are reported together.
-fn read_unseen_logs(folder: Path, counter: Counter, edit seen: Set<FileId>) -> List<LabelledLog> {
+spec fn was_read(id: FileId) -> Bool {
+  (any read_labelled_log(file, _) returned _ { file.id() == id })
+    or any read_labelled_log(file, _) failed { file.id() == id }
+}
+
+// Each listed name leads to a file that was read, under that name or another.
+spec fn were_all_read(entries: [Entry]) -> Bool {
+  every entry in entries { entry is :log(file) and was_read(file.id()) }
+}
+
+// Reads each listed log that hasn't been seen yet, under any name. A bad log is never skipped,
+// since that would change the tree, but all the bad ones are reported together.
+fn read_unseen_logs(
+  entries: [Entry],
+  counter: Counter,
+  edit seen: Set<FileId>,
+) -> List<LabelledLog> {
   claim if succeeds { are_the_logs_read(result) }
 
   // No file is read if it was seen before, and each one that's found is seen from then on.
-  claim before read_labelled_log(_, _) { last file_id(_) returned id and not (old seen).has(id) }
-  claim every file_id(_) returned id { seen.has(id) }
+  claim before read_labelled_log(file, _) {
+    not (old seen).has(file.id()) and not was_read(file.id())
+  }
+
+  claim every id: FileId { seen.has(id) == ((old seen).has(id) or was_read(id)) }
+  claim if succeeds {
+    every entry in entries { entry is :log(file) and seen.has(file.id()) }
+  }
 
   var logs = List<LabelledLog>(), reasons = List<Text>()
-  for entry in log_entries(folder) {
+  for at, entry in entries {
     invariant if reasons.is_empty() { are_the_logs_read(logs) }
-    invariant every file_id(_) returned id { seen.has(id) }
-    invariant every id in old seen { seen.has(id) }
+    invariant every id: FileId { seen.has(id) == ((old seen).has(id) or was_read(id)) }
+    invariant if reasons.is_empty() {
+      every done in entries[..at] { done is :log(file) and seen.has(file.id()) }
+    }
 
-    {
-      is_new = seen.add(file_id(entry))
-      if is_new { logs.push(read_labelled_log(entry.path, counter)) }
-    } catch e {
-      reasons.append(e.reasons)
+    match entry {
+      :log(file) => if seen.add(file.id()) {
+        logs.push(read_labelled_log(file, counter)) catch e { reasons.append(e.reasons) }
+      }
+      :unusable(error) => reasons.push(error.unquoted())
     }
   }
 
@@ -156,16 +155,36 @@ fn read_unseen_logs(folder: Path, counter: Counter, edit seen: Set<FileId>) -> L
   logs
 }
 
+fn check_unchanged(entries: [Entry]) {
+  folders.check_unchanged(entries) catch e { fail refusal(e.unquoted()) }
+}
+
 // Reads each log in and below the folder once, however many names it has.
 pub fn read_labelled_logs(folder: Path, counter: Counter) -> List<LabelledLog> {
   claim if succeeds { are_the_logs_read(result) }
 
+  // Each file that's listed is read once, and is found unchanged after they all have been.
+  claim before read_labelled_log(file, _) { not was_read(file.id()) and not check_unchanged called }
+  claim if succeeds {
+    after folders.list(_, _) returned listed {
+      were_all_read(listed) and check_unchanged(listed) returned _
+    }
+  }
+
+  entries = folders.list(folder, folders.glance_at(folder))
   var seen = Set<FileId>()
-  read_unseen_logs(folder, counter, edit seen)
+  logs = read_unseen_logs(entries, counter, edit seen)
+  check_unchanged(entries)
+  logs
 }
 
-fn read_chosen_logs(folder: Path, counter: Counter, edit seen: Set<FileId>) -> List<LabelledLog> {
-  logs = read_unseen_logs(folder, counter, edit seen)
+fn read_chosen_logs(
+  folder: Path,
+  entries: [Entry],
+  counter: Counter,
+  edit seen: Set<FileId>,
+) -> List<LabelledLog> {
+  logs = read_unseen_logs(entries, counter, edit seen)
   if logs.is_empty() {
     fail refusal("{folder.text()}: there are no logs to score on")
   }
@@ -180,24 +199,36 @@ pub fn read_division(folder: Path, chosen: Path, counter: Counter) -> Division {
   claim if succeeds { are_the_logs_read(result.held_back + result.training) }
   claim if succeeds {
     result.held_back.size > 0
-      and any read_chosen_logs(_, _, _) returned logs { result.held_back == logs }
+      and any read_chosen_logs(_, _, _, _) returned logs { result.held_back == logs }
   }
 
-  // No file is read twice, so none is both trained on and scored.
-  claim before read_labelled_log(_, _) {
-    last file_id(_) returned id and file_id.calls.count(call => call.result == id) == 1
+  // Each file that's listed is read once, so none is both trained on and scored, and is found
+  // unchanged after they all have been.
+  claim before read_labelled_log(file, _) { not was_read(file.id()) and not check_unchanged called }
+  claim if succeeds {
+    after folders.list(_, _) returned listed {
+      were_all_read(listed) and check_unchanged(listed) returned _
+    }
   }
+
+  // Both glances come first, so that a log can't slip from one folder to the other unseen. `chosen`
+  // is listed last, so that a log that has just arrived there isn't found only through `folder`.
+  (glance, chosen_glance) = (folders.glance_at(folder), folders.glance_at(chosen))
+  entries = folders.list(folder, glance)
+  chosen_entries = folders.list(chosen, chosen_glance)
 
   var reasons = List<Text>(), seen = Set<FileId>()
-  held_back = read_chosen_logs(chosen, counter, edit seen) catch e {
+  held_back = read_chosen_logs(chosen, chosen_entries, counter, edit seen) catch e {
     reasons.append(e.reasons)
     List<LabelledLog>()
   }
 
-  training = read_unseen_logs(folder, counter, edit seen) catch e {
+  training = read_unseen_logs(entries, counter, edit seen) catch e {
     fail Refusal { reasons: reasons + e.reasons }
   }
 
   if not reasons.is_empty() { fail Refusal { reasons } }
+  check_unchanged(chosen_entries)
+  check_unchanged(entries)
   Division { training, held_back }
 }
