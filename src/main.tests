@@ -987,6 +987,85 @@ test "--save never writes into the --score-on folder" with scenarios {
   })
 }
 
+fn copy_warning(held_back: Str, training: Str) -> Text {
+  "fault-tree: warning: {held_back} is a copy of {training}\n"
+}
+
+const hot_log = "2026-12-05 06:00 axle hot\n2026-12-05 06:01 axle hot\nfault: hot bearing\n"
+const iced_log = "{arc}{arc}fault: iced wire\n"
+
+fn with_six_logs(december: Str, scene: fn()) {
+  with_files([("phrases.txt", "pantograph arc\naxle hot\n")], () => {
+    write_file("autumn/1.log", "{timeout}fault: door jam\n")
+    write_file("autumn/2.log", "{timeout}{arc}fault: door jam\n")
+    write_file("autumn/3.log", iced_log)
+    write_file("autumn/4.log", arc + iced_log)
+    write_file("{december}/5.log", hot_log)
+    write_file("{december}/6.log", "2026-12-06 06:00 door sensor timeout\nfault: door jam\n")
+    scene()
+  })
+}
+
+test "a chosen log that's a copy of a training log is warned of, and still counts" with scenarios {
+  with_six_logs("december", () => {
+    write_file("autumn/5.log", hot_log)
+    expect run_command("{train_autumn} --min-leaf 1 --save tree.json") == CommandResult {
+      stdout: """
+        Trained on 5 logs, with 2 held back.
+
+        if "pantograph arc" <= 1:
+            if "axle hot" <= 0:
+                -> door jam (2 logs: 2 door jam)
+            else ("axle hot" > 0):
+                -> hot bearing (1 log: 1 hot bearing)
+        else ("pantograph arc" > 1):
+            -> iced wire (2 logs: 2 iced wire)
+
+        Score on the held-back logs: 2 of 2 right (100%)
+            door jam: 1 of 1 right (100%)
+            hot bearing: 1 of 1 right (100%)
+
+        """,
+      stderr: copy_warning("december/5.log", "autumn/5.log"),
+    }
+
+    expect run_command("predict tree.json december/5.log") == CommandResult {
+      stdout: """
+        december/5.log: hot bearing
+            "pantograph arc" occurs 0 times (<= 1)
+            "axle hot" occurs 2 times (> 0)
+            the leaf holds 1 log: 1 hot bearing
+
+        """,
+    }
+  })
+}
+
+test "a copy is warned of when the --score-on folder is inside the logs folder" with scenarios {
+  with_six_logs("autumn/december", () => {
+    write_file("autumn/december/week-2/9.log", iced_log)
+    expect run_command("train autumn --phrases phrases.txt --score-on autumn/december")
+      == CommandResult {
+        stdout: """
+          Trained on 4 logs, with 3 held back.
+
+          if "pantograph arc" <= 1:
+              -> door jam (2 logs: 2 door jam)
+          else ("pantograph arc" > 1):
+              -> iced wire (2 logs: 2 iced wire)
+
+          Score on the held-back logs: 2 of 3 right (66%)
+              door jam: 1 of 1 right (100%)
+              hot bearing: 0 of 1 right (0%)
+                  1 taken for door jam
+              iced wire: 1 of 1 right (100%)
+
+          """,
+        stderr: copy_warning("autumn/december/week-2/9.log", "autumn/3.log"),
+      }
+  })
+}
+
 table Arrangement | month: Text  | option: Str {
   drawn           | "logs/month" | "--hold-back 50"
   beside          | "month"      | "--score-on month"
