@@ -1066,6 +1066,78 @@ test "a copy is warned of when the --score-on folder is inside the logs folder" 
   })
 }
 
+// These all have the same counts and fault, and the first two have the same size.
+table Spelling | text: Str {
+  plain        | "07:00 arc\nfault: ice\n"
+  later        | "07:01 arc\nfault: ice\n"
+  crlf         | "07:00 arc\r\nfault: ice\r\n"
+  marked       | "\u{feff}07:00 arc\nfault: ice\n"
+  unfinished   | "07:00 arc\nfault: ice"
+}
+
+// A log in both folders has a hard link in each.
+type Side = training | held_back | both
+data PlacedLog { spelling: Spelling, side: Side, has_alias: Bool }
+type PlacedLogs = List<PlacedLog> where it.size <= 10
+
+test "a held-back log is warned of once if, and only if, a training log has its bytes" (
+  logs: PlacedLogs,
+  is_inside: Bool,
+) with scenarios {
+  month = if is_inside { "logs/month" } else { "month" }
+  with_files([("phrases", "arc"), ("logs/own", "07:00 arc\nfault: trained")], () => {
+    write_file("{month}/own", "fault: scored")
+    var expected = ""
+    for number, log in logs {
+      name = if log.side is :training { "logs/{number}" } else { "{month}/{number}" }
+      write_file(name, log.spelling.text)
+      main_host().run_function(() => {
+        if log.has_alias {
+          file_details.make_hard_link(any_path(name), any_path("{name}-alias"))
+        }
+
+        if log.side is :both { file_details.make_hard_link(any_path(name), "logs/{number}") }
+      })
+
+      original =
+        logs.find_where(other => other.side is :training and other.spelling == log.spelling)
+      if log.side is not :training and original is some(first) {
+        expected.add(copy_warning(name, "logs/{first}"))
+      }
+    }
+
+    command = "train logs --phrases phrases --min-leaf 1"
+    outcome = run_command("{command} --score-on {month}")
+    expect outcome.stderr == expected and outcome.exit_code == 0
+    expect run_command("{command} --hold-back 50").stderr == ""
+  })
+}
+
+test "copies are warned of last, and only if a tree is grown, even one that can't be saved"
+    with scenarios {
+  with_six_logs("december", () => {
+    write_file("phrases.txt", "dpi")
+    write_file("weights.txt", "2 ice")
+    write_file("autumn/5.log", hot_log)
+    expect run_command("{train_autumn} --weights weights.txt --save gone/tree").stderr
+      == warning("dpi")
+        + fault_warning("ice")
+        + copy_warning("december/5.log", "autumn/5.log")
+        + refused("gone/tree: no such file or folder").stderr
+    expect run_command("{train_autumn} --min-leaf 6")
+      == refused("can't train on 5 logs, with 2 held back, since --min-leaf is 6")
+  })
+}
+
+test "a warning shows both logs' whole names, with no control characters" with scenarios {
+  long = "{"ab".repeat(100)}/".repeat(6)
+  with_six_logs("december", () => {
+    for folder in ["autumn", "december"] { write_file("{folder}/{long}\u{1b}\n", "fault: ice") }
+    shown = "{long}\u{fffd}\u{fffd}"
+    expect run_command(train_autumn).stderr == copy_warning("december/{shown}", "autumn/{shown}")
+  })
+}
+
 table Arrangement | month: Text  | option: Str {
   drawn           | "logs/month" | "--hold-back 50"
   beside          | "month"      | "--score-on month"

@@ -134,6 +134,17 @@ def held_back_names(options):
     return set(re.findall(r"^    (logs/\d+): 0 of 1 right", report, re.MULTILINE))
 
 
+def copy_warnings(training, held_back):
+    """The held-back logs are read through their links in month/."""
+    texts = [(name, Path(name).read_bytes()) for name in sorted(log[0] for log in training)]
+    warnings = ""
+    for name in sorted(log[0] for log in held_back):
+        own = Path(name).read_bytes()
+        if originals := [other for other, text in texts if text == own]:
+            warnings += f"fault-tree: warning: month/{Path(name).name} is a copy of {originals[0]}\n"
+    return warnings
+
+
 def check(options, weights, scored_names):
     """Checks the report, the warnings and the saved tree, given the logs to be held back."""
     training = [log for log in logs if log[0] not in scored_names]
@@ -146,9 +157,12 @@ def check(options, weights, scored_names):
     report, warnings = run("train", "logs", "--phrases", "phrases", "--save", "tree", *options,
                            "--max-depth", str(MAX_DEPTH), "--min-leaf", str(MIN_LEAF))
     assert report == expected, f"{options}:\n{report}\nexpected:\n{expected}"
-    assert warnings == "".join(f'fault-tree: warning: "{phrase}" occurs in no log\n'
-                               for at, phrase in enumerate(PHRASES)
-                               if not any(counts[at] for _, counts, _ in logs)), warnings
+    expected = "".join(f'fault-tree: warning: "{phrase}" occurs in no log\n'
+                       for at, phrase in enumerate(PHRASES)
+                       if not any(counts[at] for _, counts, _ in logs))
+    if "--score-on" in options:
+        expected += copy_warnings(training, held_back)
+    assert warnings == expected, warnings
 
     answers, refusals = run("predict", "tree", *(name for name, _, _ in logs), exit_code=1)
     expected = "".join(answer(log, leaves) for log in logs if log[0] not in eventless)
