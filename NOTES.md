@@ -18,6 +18,7 @@
 11. The score counts real logs, and each fault's right answers and mistakes add up to its held-back logs.
 12. A tree that's trained or saved with no weights is the same as one whose weights are all 1.
 13. The score agrees with each answer that `predict` gives for a scored log, with the tree that the same run saved.
+14. With `--score-on`, a held-back log is warned of, once, if and only if it has exactly the same bytes as a training log. Without it, none is.
 
 ## Other rules
 - A line such as `fault: iced wire`, anywhere in a log, labels it.
@@ -25,6 +26,7 @@
 - If the best split would leave too small a leaf, the best of the splits that respect the minimum is made.
 - A phrase matches letter for letter, capitals included, and may be part of a longer word. So "arc" occurs in "search", and not in "Arc".
 - A copy of a log is a second log. So a stray backup such as `trip-04.log~` counts twice.
+- Copies are warned of in the order that the held-back logs are read, and each warning names the first training log with those bytes. Logs are read in byte order of their paths, with symbolic links last, and one that has several names goes by the first.
 - A threshold is a whole number, and the lowest that divides the training logs that way. So if they have counts of 2 and 9, the rule is `<= 2`, and a new log with 3 goes to the high side.
 - If faults tie in a leaf, by logs times weight, the likely one is the first by name, in byte order. A leaf's mix is listed in the same order. Fault names that differ only in capitals are different faults. `predict` refuses a saved tree whose faults are out of order by name or repeated, or that has weights but not exactly one from 1 to 100 for each fault.
 - A line of a log, the phrases file or the weights file ends in LF, CR LF or CR.
@@ -37,7 +39,7 @@
 - Training is refused if fewer logs than the minimum leaf size are left after holding back. None are left if the `--score-on` folder is the logs folder, or contains it.
 - Without `--score-on`, the held-back logs are drawn at random from all the logs, not from each fault in turn. A held-back log whose fault was never trained on counts as wrong. Percentages are rounded down, and the saved tree is the one that was scored.
 - `--save` replaces an existing file, but refuses the phrases file, the weights file and anything inside the logs folder or the `--score-on` folder, even through a link. A tree of 128 levels or more can be printed, but not saved. If a save fails, the tree isn't printed either.
-- The warnings about phrases and faults come as soon as the tree is grown, so they're given even if saving or printing it then fails. If no tree is grown there are none, and `predict` never gives them.
+- The warnings about phrases, faults and copies come as soon as the tree is grown, so they're given even if saving or printing it then fails. If no tree is grown there are none, and `predict` never gives them.
 - A labelled log with no events is trained on or scored like any other, with every count at 0.
 - `predict` ignores a log's `fault:` lines, even if they're blank or disagree. It carries on past a bad log, names it at the end and exits with 1.
 - Gains are compared exactly for up to 2^26 training logs (67 million), whatever their weights. Beyond that the program may stop on an overflow, but won't choose a wrong split.

@@ -54,7 +54,9 @@ That folder's logs are then the held-back logs. A fault that was never trained o
 
 The folder is read like the logs folder. If it's missing or holds no logs, or a log in it is malformed or has no fault, nothing is trained or saved. `--save` can't name a file inside it.
 
-No log is both trained on and scored. So the folder may be inside the logs folder, as in `train logs --score-on logs/december`, and the tree is then grown from the rest. But a copy of a log counts as another log, so move the chosen logs rather than copying them, or the score will flatter the tree.
+No log is both trained on and scored. So the folder may be inside the logs folder, as in `train logs --score-on logs/december`, and the tree is then grown from the rest. But a copy of a log counts as another log, so move the chosen logs rather than copying them, or the score will flatter the tree. Each held-back log that has exactly the same bytes as a training log gets a warning, after any others. A copy that differs at all, even in its line endings, gets none, and copies aren't looked for without `--score-on`.
+
+    fault-tree: warning: january/trip-26.log is a copy of logs/trip-26.log
 
 The score agrees with what `predict` says of each log, except that a labelled log with no events is scored with every count at 0, and `predict` refuses it.
 
@@ -167,7 +169,8 @@ The score
 - A row lists each other fault that its logs were taken for, and how often, with the most first and then by name. Its right answers and mistakes add up to its logs.
 
 Warnings
-- `train` warns only when it has grown a tree. It then warns once of each phrase that occurs in no log, and after that of each weighted fault that labels no log, in the order that they were listed. Held-back logs count here too, and nothing else is warned of.
+- `train` warns only when it has grown a tree. It then warns once of each phrase that occurs in no log, and after that of each weighted fault that labels no log, in the order that they were listed. Held-back logs count here too.
+- Last, with `--score-on` and only then, it warns once of each held-back log whose bytes have the same SHA-256 digest as a training log's, and names the first such training log. No two different files are known to share a digest.
 
 Predicting
 - `predict` counts the saved tree's phrases in each log, and follows that tree. A log has exactly one route to a leaf, and each step of the evidence is true of its counts.

@@ -1,9 +1,11 @@
 // Reads the files that the commands are given, and words what's wrong with them.
 import io
 import json
+import sha256
 import logs/phrases { Counter }
 import logs/trip
 import logs/weights
+import training/fingerprints { Fingerprint }
 import training/model { LabelledLog, Model, Weights }
 import training/saved
 import training/scoring { Division }
@@ -54,12 +56,13 @@ pub fn read_model(path: Path) -> Model {
 }
 
 // Counts of 0 don't say whether a log has no events, or just none of the phrases.
-pub data CountedLog { counts: List<Size>, has_events: Bool, fault: Text? }
+pub data CountedLog { counts: List<Size>, has_events: Bool, fault: Text?, text: Text }
 
 fn read_log(path: Path, counter: Counter, labels: trip.Labels) -> CountedLog {
   claim if succeeds {
     any read_text(_) returned contents {
       trip.parse(contents, labels) returns parsed
+        and result.text == contents
         and result.fault == parsed.fault
         and result.has_events == (parsed.events.size > 0)
         and phrases.are_counts_of(result.counts, counter.phrases(), parsed.events)
@@ -75,6 +78,7 @@ fn read_log(path: Path, counter: Counter, labels: trip.Labels) -> CountedLog {
     counts: counter.count(log.events),
     has_events: not log.events.is_empty(),
     fault: log.fault,
+    text,
   }
 }
 
@@ -87,16 +91,28 @@ pub fn read_new_log(path: Path, counter: Counter) -> CountedLog {
   log
 }
 
-fn read_labelled_log(file: LogFile, counter: Counter) -> LabelledLog {
+fn fingerprint_of(file: LogFile, text: Str) -> Fingerprint {
+  Fingerprint { name: file.path.display(), digest: sha256.sha256(text) }
+}
+
+fn read_labelled_log(file: LogFile, counter: Counter, takes_fingerprint: Bool) -> LabelledLog {
   claim if succeeds {
     any read_log(_, _, _) returned counted {
-      result.counts.value == counted.counts and counted.fault == result.fault
+      result.counts.value == counted.counts
+        and counted.fault == result.fault
+        and if takes_fingerprint {
+          result.fingerprint?.value == fingerprint_of(file, counted.text)
+        }
     }
   }
 
   log = read_log(file.path, counter, :checked)
   fault = log.fault else fail refusal("{file.path.text()}: there's no \"fault: NAME\" line")
-  LabelledLog { counts: Frozen.of(log.counts), fault }
+  LabelledLog {
+    counts: Frozen.of(log.counts),
+    fault,
+    fingerprint: if takes_fingerprint { Frozen.of(fingerprint_of(file, log.text)) } else { none },
+  }
 }
 
 // No read has failed, and these are their results, in order.
@@ -107,8 +123,8 @@ spec fn are_the_logs_read(logs: [LabelledLog]) -> Bool {
 }
 
 spec fn was_read(id: FileId) -> Bool {
-  (any read_labelled_log(file, _) returned _ { file.id() == id })
-    or any read_labelled_log(file, _) failed { file.id() == id }
+  (any read_labelled_log(file, _, _) returned _ { file.id() == id })
+    or any read_labelled_log(file, _, _) failed { file.id() == id }
 }
 
 // Each listed name leads to a file that was read, under that name or another.
@@ -121,12 +137,13 @@ spec fn were_all_read(entries: [Entry]) -> Bool {
 fn read_unseen_logs(
   entries: [Entry],
   counter: Counter,
+  takes_fingerprints: Bool,
   edit seen: Set<FileId>,
 ) -> List<LabelledLog> {
   claim if succeeds { are_the_logs_read(result) }
 
   // No file is read if it was seen before, and each one that's found is seen from then on.
-  claim before read_labelled_log(file, _) {
+  claim before read_labelled_log(file, _, _) {
     not (old seen).has(file.id()) and not was_read(file.id())
   }
 
@@ -145,7 +162,9 @@ fn read_unseen_logs(
 
     match entry {
       :log(file) => if seen.add(file.id()) {
-        logs.push(read_labelled_log(file, counter)) catch e { reasons.append(e.reasons) }
+        logs.push(read_labelled_log(file, counter, takes_fingerprints)) catch e {
+          reasons.append(e.reasons)
+        }
       }
       :unusable(error) => reasons.push(error.unquoted())
     }
@@ -164,7 +183,10 @@ pub fn read_labelled_logs(folder: Path, counter: Counter) -> List<LabelledLog> {
   claim if succeeds { are_the_logs_read(result) }
 
   // Each file that's listed is read once, and is found unchanged after they all have been.
-  claim before read_labelled_log(file, _) { not was_read(file.id()) and not check_unchanged called }
+  claim before read_labelled_log(file, _, _) {
+    not was_read(file.id()) and not check_unchanged called
+  }
+
   claim if succeeds {
     after folders.list(_, _) returned listed {
       were_all_read(listed) and check_unchanged(listed) returned _
@@ -173,7 +195,7 @@ pub fn read_labelled_logs(folder: Path, counter: Counter) -> List<LabelledLog> {
 
   entries = folders.list(folder, folders.glance_at(folder))
   var seen = Set<FileId>()
-  logs = read_unseen_logs(entries, counter, edit seen)
+  logs = read_unseen_logs(entries, counter, takes_fingerprints: false, edit seen)
   check_unchanged(entries)
   logs
 }
@@ -184,7 +206,7 @@ fn read_chosen_logs(
   counter: Counter,
   edit seen: Set<FileId>,
 ) -> List<LabelledLog> {
-  logs = read_unseen_logs(entries, counter, edit seen)
+  logs = read_unseen_logs(entries, counter, takes_fingerprints: true, edit seen)
   if logs.is_empty() {
     fail refusal("{folder.text()}: there are no logs to score on")
   }
@@ -202,9 +224,15 @@ pub fn read_division(folder: Path, chosen: Path, counter: Counter) -> Division {
       and any read_chosen_logs(_, _, _, _) returned logs { result.held_back == logs }
   }
 
+  // Every log has a fingerprint, so no copy is overlooked.
+  claim before read_labelled_log(_, _, takes_fingerprint) { takes_fingerprint }
+
   // Each file that's listed is read once, so none is both trained on and scored, and is found
   // unchanged after they all have been.
-  claim before read_labelled_log(file, _) { not was_read(file.id()) and not check_unchanged called }
+  claim before read_labelled_log(file, _, _) {
+    not was_read(file.id()) and not check_unchanged called
+  }
+
   claim if succeeds {
     after folders.list(_, _) returned listed {
       were_all_read(listed) and check_unchanged(listed) returned _
@@ -223,7 +251,7 @@ pub fn read_division(folder: Path, chosen: Path, counter: Counter) -> Division {
     List<LabelledLog>()
   }
 
-  training = read_unseen_logs(entries, counter, edit seen) catch e {
+  training = read_unseen_logs(entries, counter, takes_fingerprints: true, edit seen) catch e {
     fail Refusal { reasons: reasons + e.reasons }
   }
 

@@ -8,6 +8,7 @@ import report/evidence
 import report/rules
 import report/scores
 import report/warnings
+import training/fingerprints { CopiedLog }
 import training/model { LabelledLog, Model, Weights }
 import training/saved
 import training/scoring { Division, Percent }
@@ -46,6 +47,7 @@ claim before evidence.text(_, _, _) {
 // Each kind of warning comes from the one function whose claims say which are due.
 claim never uses warn except [warn_of_absent_phrases]
 claim never uses warn_of_fault except [warn_of_absent_faults]
+claim never uses warn_of_copy except [warn_of_copies]
 
 fn print(text: Str) {
   io.with_stdout(add => add(text)) catch e { fail refusal("the output is incomplete: {e.text()}") }
@@ -89,6 +91,8 @@ fn warn(trained: Model, phrase: Size) {
 
 fn warn_of_fault(fault: Text) { io.print_error("fault-tree: {warnings.absent_fault(fault)}") }
 
+fn warn_of_copy(log: CopiedLog) { io.print_error("fault-tree: {warnings.copied_log(log)}") }
+
 fn warn_of_absent_phrases(trained: Model, logs: [LabelledLog]) {
   claim warn.calls.size == model.absent_phrases(trained.phrases.size, logs).size
   claim before warn(named, phrase) {
@@ -106,6 +110,15 @@ fn warn_of_absent_faults(weights: Weights, logs: [LabelledLog]) {
   }
 
   for fault in model.absent_faults(weights, logs) { warn_of_fault(fault) }
+}
+
+fn warn_of_copies(training: [LabelledLog], held_back: [LabelledLog]) {
+  claim warn_of_copy.calls.size == model.copied_logs(training, held_back).size
+  claim before warn_of_copy(log) {
+    model.copied_logs(training, held_back).get(warn_of_copy.calls.size) == log
+  }
+
+  for log in model.copied_logs(training, held_back) { warn_of_copy(log) }
 }
 
 fn divided_logs(folder: Path, options: Train, counter: Counter) -> Division {
@@ -149,7 +162,9 @@ fn train(folder: Path, options: Train) {
   // Its phrases are those that were counted, in the order of their file.
   claim before model.train(phrases, _, _, _, _) {
     (any inputs.read_phrases(_) returned listed { phrases == listed })
-      and every inputs.read_unseen_logs(_, counter, _) returned _ { phrases == counter.phrases() }
+      and every inputs.read_unseen_logs(_, counter, _, _) returned _ {
+        phrases == counter.phrases()
+      }
   }
 
   // Its weights are those of the weights file, or none if there isn't one.
@@ -202,6 +217,20 @@ fn train(folder: Path, options: Train) {
       }
   }
 
+  // Last, if the held-back logs were chosen, and only then, they're compared with the others.
+  claim if options.score_on is not none {
+    after model.train(_, _, _, _, _) returned _ { warn_of_copies called }
+  }
+
+  claim before warn_of_copies(trained_on, scored) {
+    options.score_on is not none
+      and warn_of_absent_faults called
+      and not warn_of_copies called
+      and any divided_logs(_, _, _) returned division {
+        trained_on == division.training and scored == division.held_back
+      }
+  }
+
   if options.save is some(file) { check_destination(file.path(), folder, options) }
 
   phrases = inputs.read_phrases(options.phrases.path())
@@ -223,6 +252,7 @@ fn train(folder: Path, options: Train) {
   logs = training + held_back
   warn_of_absent_phrases(trained, logs)
   warn_of_absent_faults(weights, logs)
+  if options.score_on is not none { warn_of_copies(training, held_back) }
   if options.save is some(file) { save(trained, file.path()) }
 
   score = scoring.score(trained, held_back)

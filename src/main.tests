@@ -836,12 +836,13 @@ test "a chosen log counts for the warnings, and its fault has a row even if it's
               1 taken for iced wire
 
       """
+    copied = copy_warning("december/7.log", "autumn/1.log")
     expect run_command("{train_autumn} --seed 7")
-      == CommandResult { stdout, stderr: warning("wheel slp") }
+      == CommandResult { stdout, stderr: warning("wheel slp") + copied }
 
     write_file("weights.txt", "5 hot bearing\n5 air leak\n")
     expect run_command("{train_autumn} --weights weights.txt")
-      == CommandResult { stdout, stderr: warning("wheel slp") + fault_warning("air leak") }
+      == CommandResult { stdout, stderr: warning("wheel slp") + fault_warning("air leak") + copied }
   })
 }
 

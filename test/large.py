@@ -36,6 +36,10 @@ report = run("train", "many", "--phrases", "phrases", "--score-on", "many/month"
 assert report.startswith("Trained on 30,000 logs, with 10,000 held back."), report
 assert "Score on the held-back logs: 10,000 of 10,000 right (100%)" in report, report
 
+write_folder("copies", (([phrases[n % 20]], n % 20) for n in range(10_000)))
+warnings = run("train", "many", "--phrases", "phrases", "--score-on", "copies").stderr
+assert warnings.count(" is a copy of many/month/") == 10_000, warnings[:1000]
+
 # The faults alternate as the count rises, so each split takes off one log.
 Path("phrases").write_text("aa")
 write_folder("chain", ((["a" * (n + 1)], n % 2) for n in range(2_000)))

@@ -1,6 +1,7 @@
 // Writes what's worth knowing about the input, though a tree could still be grown from it.
 pub module
 
+import training/fingerprints { CopiedLog }
 import training/model { Model }
 import ./wording { phrase_name, safe }
 
@@ -9,3 +10,7 @@ pub fn absent_phrase(model: Model, phrase: Size) -> Text {
 }
 
 pub fn absent_fault(fault: Str) -> Text { "warning: no log has the fault \"{safe(fault)}\"" }
+
+pub fn copied_log(log: CopiedLog) -> Text {
+  "warning: {safe(log.name)} is a copy of {safe(log.original)}"
+}

@@ -3,10 +3,16 @@ pub module
 
 import json { Json }
 import ./examples { Example, Shape, Weight }
+import ./fingerprints { CopiedLog, Fingerprint }
 import ./splits { LeafSize }
 import ./tree { Leaf, Node, leaf_for }
 
-pub data LabelledLog { counts: Frozen<List<Size>>, fault: Text }
+// A fingerprint is only taken when copies are to be looked for, since it takes time.
+pub data LabelledLog {
+  counts: Frozen<List<Size>>,
+  fault: Text,
+  fingerprint: Frozen<Fingerprint>? = none,
+}
 
 // The weights that the engineer gave, by the fault's name.
 pub type Weights = Map<Text, Weight>
@@ -33,6 +39,14 @@ pub fn absent_faults(weights: Weights, logs: [LabelledLog]) -> List<Text> {
 
   present = Set.of(logs.map(log => log.fault))
   weights.keys().filter(fault => not present.has(fault))
+}
+
+// Returns the held-back logs that have the same bytes as a training log, in order.
+pub fn copied_logs(training: [LabelledLog], held_back: [LabelledLog]) -> List<CopiedLog> {
+  fingerprints.copies_among(
+    held_back.filter_map(log => log.fingerprint?.value),
+    training.filter_map(log => log.fingerprint?.value),
+  )
 }
 
 // A tie in a leaf goes to the fault that's listed first, so that has to be the first by name.
