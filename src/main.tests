@@ -1321,6 +1321,38 @@ test "an option that's out of range exits with 2" with scenarios {
   })
 }
 
+test "--score-on can't be given twice, so neither folder's logs are saved over" with scenarios {
+  with_six_logs("december", () => {
+    write_file("january/7.log", iced_log)
+    outcome = run_command("{train_autumn} --score-on january --save december/5.log")
+    expect outcome.exit_code == 2 and outcome.stdout == "" and outcome.stderr.contains("--score-on")
+    expect read_file("december/5.log") == hot_log
+  })
+}
+
+test "no option can be given twice, even with the same value" with scenarios {
+  (option, value) = each(
+    ("--phrases", "phrases.txt"),
+    ("--weights", "weights.txt"),
+    ("--max-depth", "2"),
+    ("--min-leaf", "1"),
+    ("--hold-back", "0"),
+    ("--seed", "1"),
+    ("--score-on", "december"),
+    ("--save", "tree.json"),
+  )
+  with_six_logs("december", () => {
+    write_file("weights.txt", "")
+    others = ["--phrases phrases.txt", "--save tree.json"].filter(it => not it.starts_with(option))
+    once = "train autumn {option} {value} {others.join(" ")}"
+    outcome = run_command("{once} {option}{each(" ", "=")}{value}")
+    expect outcome.exit_code == 2 and outcome.stdout == ""
+    expect outcome.stderr.contains("{option} was given twice")
+    expect read_file("tree.json") is none
+    expect run_command(once).exit_code == 0
+  })
+}
+
 test "a reader that goes away ends the tool with 141" with scenarios {
   with_depot(() => {
     process = start_command(train_all)
