@@ -127,7 +127,7 @@ A log with no events is refused, and the other logs still get their answers. Tha
 
 Nothing marks the end of a log, so one that's cut short can't be told from a short trip. It's answered from the events that are left, and that answer may be wrong.
 
-Either command exits with 1 if a file can't be read, used or written, or there are too few logs, and with 2 for a wrong command line.
+Either command exits with 1 if a file can't be read, used or written, or there are too few logs, and with 2 for a wrong command line, which includes giving an option twice.
 
 ## Logs
 

@@ -293,7 +293,7 @@ fn run(command: Command) {
 }
 
 fn main() -> u8 {
-  command = cli.read<Command>("fault-tree") catch e { return cli.report(e) }
+  command = cli.read<Command>("fault-tree", reject_repeats: true) catch e { return cli.report(e) }
   run(command) catch e {
     for reason in e.reasons {
       _ = io.report(1, "fault-tree: {system.unquoted_line(reason)}")
