@@ -918,6 +918,15 @@ test "a --score-on folder that's missing or holds no logs is refused" with scena
   })
 }
 
+test "with --save, a folder whose parent is missing too is called missing" with scenarios {
+  (folders, missing) =
+    each(("autumn --score-on 2027/january", "2027/january"), ("2027/logs", "2027/logs"))
+  with_autumn(() => {
+    expect run_command("train {folders} --phrases phrases.txt --save tree.json")
+      == refused("{missing}: no such file or folder")
+  })
+}
+
 test "chosen logs that are inside the logs folder aren't trained on" with scenarios {
   train_rest = "train autumn --phrases phrases.txt --score-on autumn/december"
   with_autumn(() => {

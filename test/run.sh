@@ -18,6 +18,10 @@ expect_text() {
   grep -qF -- "$2" "$1" || { echo "expected '$2' in $1, but got: $(cat "$1")"; exit 1; }
 }
 
+expect_only() {
+  [ "$(cat "$1")" = "$2" ] || { echo "expected only '$2' in $1, but got: $(cat "$1")"; exit 1; }
+}
+
 mkdir logs
 printf 'pantograph arc\n' > phrases
 printf '06:00 pantograph arc\nfault: iced wire\n' > logs/1
@@ -96,6 +100,9 @@ expect_text err 'logs/3: access is denied'
 
 expect_exit 1 "$PROGRAM" train missing --phrases phrases
 expect_text err 'no such file or folder'
+
+expect_exit 1 "$PROGRAM" train 2027/logs --phrases phrases --save unsaved
+expect_only err 'fault-tree: 2027/logs: no such file or folder'
 
 expect_exit 0 "$PROGRAM" --help
 expect_text out usage
