@@ -927,6 +927,34 @@ test "with --save, a folder whose parent is missing too is called missing" with 
   })
 }
 
+test "an input that isn't there is refused in the same words with --save as without"
+    with scenarios {
+  path = each(
+    "gone",
+    "gone/a",
+    "gone/a/b/",
+    "gone/../autumn",
+    "autumn/gone/a",
+    "broken",
+    "broken/a",
+    "phrases.txt/a/b",
+  )
+  arguments = each(
+    "{path} --phrases phrases.txt",
+    "autumn --phrases phrases.txt --score-on {path}",
+    "{path} --phrases phrases.txt --score-on {path}/month",
+    "autumn --phrases {path}",
+    "autumn --phrases phrases.txt --weights {path}",
+  )
+  with_autumn(() => {
+    main_host().run_function(() => file_details.make_symlink("./nowhere", "broken"))
+    unsaved = run_command("train {arguments}")
+    expect unsaved.exit_code == 1 and not unsaved.stderr.contains("denied")
+    expect run_command("train {arguments} --save tree.json") == unsaved
+    expect read_file("tree.json") is none
+  })
+}
+
 test "chosen logs that are inside the logs folder aren't trained on" with scenarios {
   train_rest = "train autumn --phrases phrases.txt --score-on autumn/december"
   with_autumn(() => {
