@@ -53,14 +53,19 @@ fn print(text: Str) {
   io.with_stdout(add => add(text)) catch e { fail refusal("the output is incomplete: {e.text()}") }
 }
 
+// A missing folder is left to be reported when it's read. `is_within` would look above it.
+fn is_in_folder(path: Path, folder: Path) -> Bool {
+  io.stat(folder) is not none and io.is_within(path, folder)
+}
+
 fn check_destination(destination: Path, folder: Path, options: Train) {
   (is_input, is_weights, is_scored) = {
     // A save follows a link even if its target is missing, and `is_within` doesn't.
     target = file_details.resolve_link(destination)
     (
-      io.is_same_file(target, options.phrases.path()) or io.is_within(target, folder),
+      io.is_same_file(target, options.phrases.path()) or is_in_folder(target, folder),
       options.weights is some(file) and io.is_same_file(target, file.path()),
-      options.score_on is some(chosen) and io.is_within(target, chosen.path()),
+      options.score_on is some(chosen) and is_in_folder(target, chosen.path()),
     )
   } catch e {
     fail refusal(e.unquoted())
