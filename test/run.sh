@@ -75,6 +75,14 @@ ln -s 4 trips/latest
 expect_exit 0 "$PROGRAM" train trips --phrases phrases --hold-back 25
 diff without_link out
 
+# It doesn't matter which way a link goes, so long as it ends in the folder.
+ln -s . here
+for target in ../trips/4 "$PWD/trips/4" "$PWD/here/trips/4"; do
+  ln -sf "$target" trips/latest
+  (cd here && expect_exit 0 "$PROGRAM" train trips --phrases phrases --hold-back 25)
+  diff without_link out
+done
+
 # Nor can a second name get a chosen log trained on.
 mkdir month
 ln trips/4 month/last
@@ -96,7 +104,7 @@ expect_text err 'trips/december: access is denied'
 printf 'fault: elsewhere\n' > outside
 ln -s ../outside logs/3
 expect_exit 1 "$PROGRAM" train logs --phrases phrases
-expect_text err 'logs/3: access is denied'
+expect_only err 'fault-tree: logs/3: access is denied'
 
 expect_exit 1 "$PROGRAM" train missing --phrases phrases
 expect_text err 'no such file or folder'
