@@ -28,6 +28,10 @@ fn with_depot(scene: fn()) {
   with_files(files, scene)
 }
 
+fn make_link(target: Str, at: Str) {
+  main_host().run_function(() => file_details.make_symlink(any_path(target), any_path(at)))
+}
+
 fn refused(message: Str) -> CommandResult {
   CommandResult { exit_code: 1, stderr: "fault-tree: {message}\n" }
 }
@@ -947,7 +951,7 @@ test "an input that isn't there is refused in the same words with --save as with
     "autumn --phrases phrases.txt --weights {path}",
   )
   with_autumn(() => {
-    main_host().run_function(() => file_details.make_symlink("./nowhere", "broken"))
+    make_link("nowhere", "broken")
     unsaved = run_command("train {arguments}")
     expect unsaved.exit_code == 1 and not unsaved.stderr.contains("denied")
     expect run_command("train {arguments} --save tree.json") == unsaved
@@ -1176,6 +1180,49 @@ test "a warning shows both logs' whole names, with no control characters" with s
   })
 }
 
+// Where a link in logs/ or month/ ends. The first two are in its own folder.
+type End = log | hidden_log | other_folder | similar_name | outside
+
+// The ways for a link to get there. `door` leads to the working folder.
+table Way        | start: Str {
+  relative       | ".."
+  roundabout     | "../elsewhere/.."
+  absolute       | "/here"
+  through_a_door | "/here/elsewhere/door"
+}
+
+test "a link is a log if it ends in its own folder, and is otherwise refused in one line"
+    with scenarios {
+  (own, other) = each(("logs", "month"), ("month", "logs"))
+  (end, way, is_relayed) = (each(End.all), each(Way.all), each(false, true))
+  target = match end {
+    :log => "{own}/1"
+    :hidden_log => "{own}/.store/1"
+    :other_folder => "{other}/1"
+    :similar_name => "{own}-old/1"
+    :outside => "elsewhere/1"
+  }
+
+  command = "train logs --phrases phrases --min-leaf 1 --score-on month"
+  with_files([("phrases", "arc"), ("elsewhere/2", "")], () => {
+    for name in ["logs/1", "month/1", target] { write_file(name, "07:00 arc\nfault: {name}") }
+
+    // A hidden log counts once it has a visible name.
+    if end is :hidden_log { write_file("{own}/latest", "07:00 arc\nfault: {target}") }
+    expected = if end is :log | :hidden_log {
+      run_command(command)
+    } else {
+      refused("{own}/latest: access is denied")
+    }
+
+    remove_file("{own}/latest")
+    make_link("..", "elsewhere/door")
+    make_link("{way.start}/{target}", "elsewhere/relay")
+    make_link("{way.start}/{if is_relayed { "elsewhere/relay" } else { target }}", "{own}/latest")
+    expect run_command(command) == expected
+  })
+}
+
 table Arrangement | month: Text  | option: Str {
   drawn           | "logs/month" | "--hold-back 50"
   beside          | "month"      | "--score-on month"
@@ -1228,7 +1275,7 @@ fn with_busy_depot(arrangement: Arrangement, scene: fn(Text)) {
       write_file("{arrangement.month}/{number}", "fault: f{number}")
     }
 
-    main_host().run_function(() => file_details.make_symlink("./1", "logs/latest"))
+    make_link("1", "logs/latest")
     scene("train logs --phrases phrases --min-leaf 1 {arrangement.option} --save tree")
   })
 }
