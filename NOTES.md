@@ -19,6 +19,7 @@
 12. A tree that's trained or saved with no weights is the same as one whose weights are all 1.
 13. The score agrees with each answer that `predict` gives for a scored log, with the tree that the same run saved.
 14. With `--score-on`, a held-back log is warned of, once, if and only if it has exactly the same bytes as a training log. Without it, none is.
+15. No file outside the two folders is read as a training or held-back log.
 
 ## Other rules
 - A line such as `fault: iced wire`, anywhere in a log, labels it.
@@ -33,7 +34,7 @@
 - A phrase never spans two events. Blank lines, and spaces around a phrase, an event or a fault, are ignored. That includes no-break and other Unicode spaces, zero-width spaces and byte-order marks. A phrase that's listed twice is refused.
 - A weight is written in digits alone, so `05` is 5, and `+5` and `5.0` are refused. An ordinary space or a tab has to come right after it. A fault that's listed twice is refused even if both weights are the same. An empty weights file is allowed, and one that isn't UTF-8 is refused as a whole, with no line number.
 - A timestamp is `HH:MM`, with optional seconds, fraction and attached zone, and optionally after a `YYYY-MM-DD` date and a `T` or a space. Its value and the order of the events don't matter.
-- Training reads every file in and below the folder, except under names that begin with a dot. A file that has several names there, by symbolic or hard links, is one log. A link that leads to a folder, to nothing or out of the logs folder is refused.
+- Training reads every file in and below the folder, except under names that begin with a dot. A file that has several names there, by symbolic or hard links, is one log. A symbolic link is judged by where it ends, even if it leaves the folder on the way. One that ends at a folder, at nothing or outside the logs folder is refused, the last with `access is denied`.
 - The `--score-on` folder is read by the same rules, so a link can't lead from one folder out to the other. It's refused if it's missing or holds no logs.
 - If any log in either folder is malformed, has no fault or has two different faults, each such log is named once and nothing is trained. What's wrong with the `--score-on` folder comes first.
 - Training is refused if fewer logs than the minimum leaf size are left after holding back. None are left if the `--score-on` folder is the logs folder, or contains it.

@@ -185,6 +185,7 @@ Predicting
 
 - Finding all the logs in a folder, and telling when several names lead to one log. A copy of a log counts as another log, so one may be trained on and the other scored.
 - That a run whose logs are saved again, moved, removed or added to gives an undisturbed run's answer or is refused. Each of those is tried before each of a run's file operations, and saving again is also tried on a real disk.
+- That a link is only followed to a log in its own folder. To tell where a link ends, the program has to be allowed to read anywhere, so the limits in package.stet don't enforce this.
 - Parsing the phrases file, the weights file, the command line and the logs, which includes telling events from timestamps, labels and blank lines.
 - The printed text, including the order of a leaf's mix, and the score's overall line and its percentages. For 3,000 logs, with four held-back shares and a chosen folder, each with and without weights, the rules, the score, the warnings and every prediction are compared with a separate version in exact fractions.
 - That `predict` answers for every well-formed log that has an event, agrees with the score, and gives no warnings.

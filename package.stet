@@ -6,5 +6,8 @@ folder src/report restricted
 
 // All that this program may access. If its code needs more, stet check says what to add.
 limits src/main.stet
-  may read args
+  // To tell where a link ends, it has to be followed. Under a narrower limit, one that leads out
+  // makes the runtime print advice for programmers. src/folders.stet keeps logs to their folder.
+  may read anything
   may edit $--save
+  only src/folders may use system.Path.any_links

@@ -1,7 +1,7 @@
 // Finds the logs in a folder that other programs may be changing.
 import file_details
 import io
-import system { FileTime }
+import system { FileTime, OutsideError }
 
 // This is the same for all the names that lead to one file. But a log that's saved again may get
 // a new one, or even another log's old one, so it can only be trusted after `check_unchanged`.
@@ -11,9 +11,16 @@ pub data FileId { device: Int, inode: Int }
 // time that a copying tool can't put back.
 data Version { id: FileId, size: Int, links: Int, modified: FileTime, changed: FileTime }
 
-pub type LogFile { pub readonly path: Path, version: Version }
+// If `path` is a symbolic link, `target` is where it ends. Neither can lead out of the folder.
+pub type LogFile { pub readonly path: Path, target: Path?, version: Version }
 
 pub fn LogFile.id(self) -> FileId { @version.id }
+
+// A failure names the path that was listed.
+pub fn LogFile.read_text(self) -> Text {
+  target = @target else return io.read_text(@path)
+  io.read_text(target) catch e { fail io.error(@path, e.reason) }
+}
 
 pub type Entry = log(LogFile) | unusable(io.Error)
 
@@ -40,9 +47,20 @@ fn version_of(path: Path) -> Version? {
   }
 }
 
-fn log_file(entry: io.WalkEntry) -> LogFile {
-  version = version_of(entry.path) else fail io.error(entry.path, :missing)
-  LogFile { path: entry.path, version }
+// A link may leave its folder on the way, as ../logs/1 does. It's only followed freely to learn
+// where it ends, so nothing outside is read even if the link is changed afterwards.
+fn target_of(link: Path, folder: Path) -> Path {
+  below = folder.relative_path_of(io.real_path(link.any_links())) catch OutsideError(_) {
+    fail io.error(link, :denied)
+  }
+
+  folder.inside(below) else fail io.error(link, :is_folder)
+}
+
+fn log_file(entry: io.WalkEntry, folder: Path) -> LogFile {
+  target: Path? = if entry.stat.kind is :link { target_of(entry.path, folder) } else { none }
+  version = version_of(target else entry.path) else fail io.error(entry.path, :missing)
+  LogFile { path: entry.path, target, version }
 }
 
 pub fn glance_at(folder: Path) -> Glance {
@@ -62,13 +80,13 @@ pub fn list(folder: Path, glance: Glance) -> List<Entry> {
   }
 
   found.sort_by(entry => entry.stat.kind is :link)
-  found.map(entry => Entry.log(log_file(entry)) catch e { Entry.unusable(e) })
+  found.map(entry => Entry.log(log_file(entry, folder)) catch e { Entry.unusable(e) })
 }
 
 // Fails unless each name still leads to the file that was listed, and that file is untouched.
 pub fn check_unchanged(entries: [Entry]) {
   for entry in entries {
-    if entry is :log(file) and version_of(file.path) != file.version {
+    if entry is :log(file) and version_of(file.target else file.path) != file.version {
       fail io.error(file.path, :changed)
     }
   }

@@ -56,37 +56,36 @@ pub fn read_model(path: Path) -> Model {
 }
 
 // Counts of 0 don't say whether a log has no events, or just none of the phrases.
-pub data CountedLog { counts: List<Size>, has_events: Bool, fault: Text?, text: Text }
+pub data CountedLog { counts: List<Size>, has_events: Bool, fault: Text? }
 
-fn read_log(path: Path, counter: Counter, labels: trip.Labels) -> CountedLog {
+fn count_log(text: Str, source: Path, counter: Counter, labels: trip.Labels) -> CountedLog {
   claim if succeeds {
-    any read_text(_) returned contents {
-      trip.parse(contents, labels) returns parsed
-        and result.text == contents
-        and result.fault == parsed.fault
-        and result.has_events == (parsed.events.size > 0)
-        and phrases.are_counts_of(result.counts, counter.phrases(), parsed.events)
-    }
+    trip.parse(text, labels) returns parsed
+      and result.fault == parsed.fault
+      and result.has_events == (parsed.events.size > 0)
+      and phrases.are_counts_of(result.counts, counter.phrases(), parsed.events)
   }
 
-  text = read_text(path)
   log = trip.parse(text, labels) catch e {
-    fail refusal("{path.text()}:{e.number}: {e.mistake.message}")
+    fail refusal("{source.text()}:{e.number}: {e.mistake.message}")
   }
 
   CountedLog {
     counts: counter.count(log.events),
     has_events: not log.events.is_empty(),
     fault: log.fault,
-    text,
   }
 }
 
 // Reads a log whose fault is to be found. Without an event, there's nothing to go on.
 pub fn read_new_log(path: Path, counter: Counter) -> CountedLog {
-  claim succeeds == any read_log(_, _, _) returned counted { counted.has_events }
+  claim before count_log(text, _, _, _) {
+    any read_text(_) returned contents { text == contents }
+  }
 
-  log = read_log(path, counter, :ignored)
+  claim succeeds == any count_log(_, _, _, _) returned counted { counted.has_events }
+
+  log = count_log(read_text(path), path, counter, :ignored)
   if not log.has_events { fail refusal("{path.text()}: the log has no events") }
   log
 }
@@ -96,22 +95,25 @@ fn fingerprint_of(file: LogFile, text: Str) -> Fingerprint {
 }
 
 fn read_labelled_log(file: LogFile, counter: Counter, takes_fingerprint: Bool) -> LabelledLog {
+  claim before count_log(text, _, _, _) {
+    any LogFile.read_text(_) returned contents { text == contents }
+  }
+
   claim if succeeds {
-    any read_log(_, _, _) returned counted {
+    any count_log(text, _, _, _) returned counted {
       result.counts.value == counted.counts
         and counted.fault == result.fault
-        and if takes_fingerprint {
-          result.fingerprint?.value == fingerprint_of(file, counted.text)
-        }
+        and if takes_fingerprint { result.fingerprint?.value == fingerprint_of(file, text) }
     }
   }
 
-  log = read_log(file.path, counter, :checked)
+  text = file.read_text() catch e { fail refusal(e.unquoted()) }
+  log = count_log(text, file.path, counter, :checked)
   fault = log.fault else fail refusal("{file.path.text()}: there's no \"fault: NAME\" line")
   LabelledLog {
     counts: Frozen.of(log.counts),
     fault,
-    fingerprint: if takes_fingerprint { Frozen.of(fingerprint_of(file, log.text)) } else { none },
+    fingerprint: if takes_fingerprint { Frozen.of(fingerprint_of(file, text)) } else { none },
   }
 }
 

@@ -41,7 +41,7 @@ Train is cli.Cli
 
 // No fault is named on no information.
 claim before evidence.text(_, _, _) {
-  last inputs.read_log(_, _, _) returned counted and counted.has_events
+  last inputs.count_log(_, _, _, _) returned counted and counted.has_events
 }
 
 // Each kind of warning comes from the one function whose claims say which are due.
@@ -269,7 +269,8 @@ fn predict(tree_file: Path, logs: [cli.File]) {
   // Each answer is the saved tree's, for the log that was just read and the tree's own phrases.
   claim before evidence.text(_, used, route) {
     (any inputs.read_model(_) returned loaded { used == loaded })
-      and last inputs.read_log(_, log_counter, _) returned counted
+      and last inputs.count_log(_, _, log_counter, _) returned counted
+      and counted.has_events
       and log_counter.phrases() == used.phrases
       and tree.leads_to(used.root, route.steps, route.leaf)
       and tree.are_true_of(route.steps, counted.counts)

@@ -1312,6 +1312,19 @@ test "a disturbed run answers for the logs as they were before or after, or is r
   })
 }
 
+test "a name that's turned into a link during a run can't get an outside file read" with scenarios {
+  (name, operation) = (each("logs/2", "logs/latest"), each(1..=most_operations))
+  with_busy_depot(:beside, command => {
+    write_file("outside", "fault: outsider")
+    outcome = run_disturbed(command, operation, () => {
+      main_host().run_function(() => io.remove(any_path(name)))
+      make_link("../outside", name)
+    })
+
+    expect not outcome.stdout.contains("outsider")
+  })
+}
+
 test "a log that reaches the --score-on folder before the last is read isn't trained on"
     with scenarios {
   arrangement = each(Arrangement.beside, Arrangement.inside)
