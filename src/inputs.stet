@@ -5,8 +5,7 @@ import sha256
 import logs/phrases { Counter }
 import logs/trip
 import logs/weights
-import training/fingerprints { Fingerprint }
-import training/model { LabelledLog, Model, Weights }
+import training/model { Fingerprint, LabelledLog, Model, Weights }
 import training/saved
 import training/scoring { Division }
 import ./folders { Entry, FileId, LogFile }
@@ -103,7 +102,11 @@ fn read_labelled_log(file: LogFile, counter: Counter, takes_fingerprint: Bool) -
     any count_log(text, _, _, _) returned counted {
       result.counts.value == counted.counts
         and counted.fault == result.fault
-        and if takes_fingerprint { result.fingerprint?.value == fingerprint_of(file, text) }
+        and if takes_fingerprint {
+          result.fingerprint is some(own)
+            and own.name == file.path.display()
+            and own.digest == sha256.sha256(text)
+        }
     }
   }
 

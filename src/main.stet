@@ -8,8 +8,7 @@ import report/evidence
 import report/rules
 import report/scores
 import report/warnings
-import training/fingerprints { CopiedLog }
-import training/model { LabelledLog, Model, Weights }
+import training/model { CopiedLog, LabelledLog, Model, Weights }
 import training/saved
 import training/scoring { Division, Percent }
 import training/splits { LeafSize }

@@ -1,8 +1,7 @@
 // Writes what's worth knowing about the input, though a tree could still be grown from it.
 pub module
 
-import training/fingerprints { CopiedLog }
-import training/model { Model }
+import training/model { CopiedLog, Model }
 import ./wording { phrase_name, safe }
 
 pub fn absent_phrase(model: Model, phrase: Size) -> Text {

@@ -3,9 +3,13 @@ pub module
 
 import json { Json }
 import ./examples { Example, Shape, Weight }
-import ./fingerprints { CopiedLog, Fingerprint }
 import ./splits { LeafSize }
 import ./tree { Leaf, Node, leaf_for }
+
+// The SHA-256 digest of a log's bytes.
+pub type Digest = [u8; 32]
+
+pub data Fingerprint { name: Text, digest: Digest }
 
 // A fingerprint is only taken when copies are to be looked for, since it takes time.
 pub data LabelledLog {
@@ -41,12 +45,35 @@ pub fn absent_faults(weights: Weights, logs: [LabelledLog]) -> List<Text> {
   weights.keys().filter(fault => not present.has(fault))
 }
 
-// Returns the held-back logs that have the same bytes as a training log, in order.
+pub data CopiedLog { name: Text, original: Text }
+
+spec fn first_name_with(digest: Digest, logs: [LabelledLog]) -> Text? {
+  logs.first_where(log => log.fingerprint?.digest == digest)?.fingerprint?.name
+}
+
+// Returns the held-back logs that have the same bytes as a training log, in order, each with the
+// first such training log.
 pub fn copied_logs(training: [LabelledLog], held_back: [LabelledLog]) -> List<CopiedLog> {
-  fingerprints.copies_among(
-    held_back.filter_map(log => log.fingerprint?.value),
-    training.filter_map(log => log.fingerprint?.value),
-  )
+  claim result == held_back.filter_map(log => {
+    own = try log.fingerprint
+    CopiedLog { name: own.name, original: try first_name_with(own.digest, training) }
+  })
+
+  var originals = Map<Digest, Text>()
+  for at, log in training {
+    invariant every digest: Digest {
+      originals.get(digest) == first_name_with(digest, training[..at])
+    }
+
+    if log.fingerprint is some(own) and not originals.has(own.digest) {
+      originals[own.digest] = own.name
+    }
+  }
+
+  held_back.filter_map(log => {
+    own = try log.fingerprint
+    CopiedLog { name: own.name, original: try originals.get(own.digest) }
+  })
 }
 
 // A tie in a leaf goes to the fault that's listed first, so that has to be the first by name.
