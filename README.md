@@ -148,7 +148,7 @@ Counting
 - A phrase's count is the number of places where it starts in the log's events, overlapping or not. This relies on the proofs that come with Stet's `multi_search`.
 
 Holding logs back
-- Each file that's listed is read just once, however many of its names are listed, and is either trained on or held back. If one fails to be read, nothing is trained.
+- Each file that's listed is read just once, however many names are listed with its inode number, and is either trained on or held back. If one fails to be read, nothing is trained.
 - Nothing is trained unless the check for changed logs passes, on all that was listed and after the last log is read. That it notices a change is only tested.
 - The random draw holds back the share that was asked for. That the draw is fair is only tested.
 - With `--score-on`, nothing is drawn, at least one log is held back, and a file that's recognized as being in both folders is read just once. Recognizing it, and that the held-back logs are exactly that folder's, are only tested.
@@ -170,7 +170,7 @@ The score
 
 Warnings
 - `train` warns only when it has grown a tree. It then warns once of each phrase that occurs in no log, and after that of each weighted fault that labels no log, in the order that they were listed. Held-back logs count here too.
-- Last, with `--score-on` and only then, it warns once of each held-back log whose bytes have the same SHA-256 digest as a training log's, and names the first such training log. No two different files are known to share a digest.
+- Last, with `--score-on` and only then, it warns once of each held-back log whose bytes have the same SHA-256 digest as a training log's, and names the first such training log. No two different files are known to share a digest. Nothing else is warned of.
 
 Predicting
 - `predict` counts the saved tree's phrases in each log, and follows that tree. A log has exactly one route to a leaf, and each step of the evidence is true of its counts.
@@ -185,7 +185,7 @@ Predicting
 
 - Finding all the logs in a folder, and telling when several names lead to one log. A copy of a log counts as another log, so one may be trained on and the other scored.
 - That a run whose logs are saved again, moved, removed or added to gives an undisturbed run's answer or is refused. Each of those is tried before each of a run's file operations, and saving again is also tried on a real disk.
-- That a link is only followed to a log in its own folder. To tell where a link ends, the program has to be allowed to read anywhere, so the limits in package.stet don't enforce this.
+- That a link only counts as a log if it ends in its own folder. To tell where a link ends, the program has to be allowed to read anywhere, so the limits in package.stet don't enforce this.
 - Parsing the phrases file, the weights file, the command line and the logs, which includes telling events from timestamps, labels and blank lines.
 - The printed text, including the order of a leaf's mix, and the score's overall line and its percentages. For 3,000 logs, with four held-back shares and a chosen folder, each with and without weights, the rules, the score, the warnings and every prediction are compared with a separate version in exact fractions.
 - That `predict` answers for every well-formed log that has an event, agrees with the score, and gives no warnings.
@@ -195,4 +195,4 @@ Predicting
 
 ## Speed
 
-100,000 logs of 200 events each, with 200 phrases, train to depth 6 in about 8 seconds and 230 MB, with or without weights. A `--score-on` folder's logs take about as much memory each as the others. Counting is slowest where a phrase overlaps itself all along an event, since each occurrence is read separately. Counting `aa` in 50 MB of `a` takes 2.5 seconds.
+100,000 logs of 200 events each, with 200 phrases, train to depth 6 in about 8 seconds and 230 MB, with or without weights. A `--score-on` folder's logs take about as much memory each as the others, and looking for copies adds about a second for each gigabyte of logs. Counting is slowest where a phrase overlaps itself all along an event, since each occurrence is read separately. Counting `aa` in 50 MB of `a` takes 2.5 seconds.
