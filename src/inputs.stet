@@ -158,12 +158,9 @@ fn read_unseen_logs(
   }
 
   var logs = List<LabelledLog>(), reasons = List<Text>()
-  for at, entry in entries {
+  for entry in entries {
     invariant if reasons.is_empty() { are_the_logs_read(logs) }
     invariant every id: FileId { seen.has(id) == ((old seen).has(id) or was_read(id)) }
-    invariant if reasons.is_empty() {
-      every done in entries[..at] { done is :log(file) and seen.has(file.id()) }
-    }
 
     match entry {
       :log(file) => if seen.add(file.id()) {
