@@ -1,11 +1,11 @@
 // These tests run the real main on a simulated machine.
+import sim
+import system { any_path }
+import logs/layout { Layout }
 import server/scenarios {
   CommandResult, check_all_or_nothing, check_concurrent, main_host, read_file, remove_file,
   run_command, start_command, write_file,
 }
-import sim
-import system { any_path }
-import logs/layout { Layout }
 
 fn with_files(files: [(Str, Str)], scene: fn()) {
   scenarios.run(
@@ -1034,46 +1034,37 @@ fn copy_warning(held_back: Str, training: Str) -> Text {
 }
 
 const hot_log = "2026-12-05 06:00 axle hot\n2026-12-05 06:01 axle hot\nfault: hot bearing\n"
-const iced_log = "{arc}{arc}fault: iced wire\n"
-
-fn with_six_logs(december: Str, scene: fn()) {
-  with_files([("phrases.txt", "pantograph arc\naxle hot\n")], () => {
-    write_file("autumn/1.log", "{timeout}fault: door jam\n")
-    write_file("autumn/2.log", "{timeout}{arc}fault: door jam\n")
-    write_file("autumn/3.log", iced_log)
-    write_file("autumn/4.log", arc + iced_log)
-    write_file("{december}/5.log", hot_log)
-    write_file("{december}/6.log", "2026-12-06 06:00 door sensor timeout\nfault: door jam\n")
-    scene()
-  })
-}
 
 test "a chosen log that's a copy of a training log is warned of, and still counts" with scenarios {
-  with_six_logs("december", () => {
-    write_file("autumn/5.log", hot_log)
+  with_autumn(() => {
+    write_december("december")
+    write_file("phrases.txt", "pantograph arc\naxle hot\n")
+    for folder in ["autumn", "december"] { write_file("{folder}/10.log", hot_log) }
     expect run_command("{train_autumn} --min-leaf 1 --save tree.json") == CommandResult {
       stdout: """
-        Trained on 5 logs, with 2 held back.
+        Trained on 7 logs, with 4 held back.
 
         if "pantograph arc" <= 1:
             if "axle hot" <= 0:
-                -> door jam (2 logs: 2 door jam)
+                -> door jam (3 logs: 3 door jam)
             else ("axle hot" > 0):
                 -> hot bearing (1 log: 1 hot bearing)
         else ("pantograph arc" > 1):
-            -> iced wire (2 logs: 2 iced wire)
+            -> iced wire (3 logs: 3 iced wire)
 
-        Score on the held-back logs: 2 of 2 right (100%)
+        Score on the held-back logs: 3 of 4 right (75%)
             door jam: 1 of 1 right (100%)
             hot bearing: 1 of 1 right (100%)
+            iced wire: 1 of 2 right (50%)
+                1 taken for door jam
 
         """,
-      stderr: copy_warning("december/5.log", "autumn/5.log"),
+      stderr: copy_warning("december/10.log", "autumn/10.log"),
     }
 
-    expect run_command("predict tree.json december/5.log") == CommandResult {
+    expect run_command("predict tree.json december/10.log") == CommandResult {
       stdout: """
-        december/5.log: hot bearing
+        december/10.log: hot bearing
             "pantograph arc" occurs 0 times (<= 1)
             "axle hot" occurs 2 times (> 0)
             the leaf holds 1 log: 1 hot bearing
@@ -1084,26 +1075,30 @@ test "a chosen log that's a copy of a training log is warned of, and still count
 }
 
 test "a copy is warned of when the --score-on folder is inside the logs folder" with scenarios {
-  with_six_logs("autumn/december", () => {
-    write_file("autumn/december/week-2/9.log", iced_log)
+  with_autumn(() => {
+    write_december("autumn/december")
+    write_file("phrases.txt", "pantograph arc\naxle hot\n")
+    write_file("autumn/december/11.log", hot_log)
+    write_file("autumn/december/week-2/10.log", "{arc}{arc}fault: iced wire\n")
     expect run_command("train autumn --phrases phrases.txt --score-on autumn/december")
       == CommandResult {
         stdout: """
-          Trained on 4 logs, with 3 held back.
+          Trained on 6 logs, with 5 held back.
 
           if "pantograph arc" <= 1:
-              -> door jam (2 logs: 2 door jam)
+              -> door jam (3 logs: 3 door jam)
           else ("pantograph arc" > 1):
-              -> iced wire (2 logs: 2 iced wire)
+              -> iced wire (3 logs: 3 iced wire)
 
-          Score on the held-back logs: 2 of 3 right (66%)
+          Score on the held-back logs: 3 of 5 right (60%)
               door jam: 1 of 1 right (100%)
               hot bearing: 0 of 1 right (0%)
                   1 taken for door jam
-              iced wire: 1 of 1 right (100%)
+              iced wire: 2 of 3 right (66%)
+                  1 taken for door jam
 
           """,
-        stderr: copy_warning("autumn/december/week-2/9.log", "autumn/3.log"),
+        stderr: copy_warning("autumn/december/week-2/10.log", "autumn/4.log"),
       }
   })
 }
@@ -1157,23 +1152,25 @@ test "a held-back log is warned of once if, and only if, a training log has its 
 
 test "copies are warned of last, and only if a tree is grown, even one that can't be saved"
     with scenarios {
-  with_six_logs("december", () => {
+  with_autumn(() => {
+    write_december("december")
     write_file("phrases.txt", "dpi")
     write_file("weights.txt", "2 ice")
-    write_file("autumn/5.log", hot_log)
+    for folder in ["autumn", "december"] { write_file("{folder}/10.log", hot_log) }
     expect run_command("{train_autumn} --weights weights.txt --save gone/tree").stderr
       == warning("dpi")
         + fault_warning("ice")
-        + copy_warning("december/5.log", "autumn/5.log")
+        + copy_warning("december/10.log", "autumn/10.log")
         + refused("gone/tree: no such file or folder").stderr
-    expect run_command("{train_autumn} --min-leaf 6")
-      == refused("can't train on 5 logs, with 2 held back, since --min-leaf is 6")
+    expect run_command("{train_autumn} --min-leaf 8")
+      == refused("can't train on 7 logs, with 4 held back, since --min-leaf is 8")
   })
 }
 
 test "a warning shows both logs' whole names, with no control characters" with scenarios {
   long = "{"ab".repeat(100)}/".repeat(6)
-  with_six_logs("december", () => {
+  with_autumn(() => {
+    write_december("december")
     for folder in ["autumn", "december"] { write_file("{folder}/{long}\u{1b}\n", "fault: ice") }
     shown = "{long}\u{fffd}\u{fffd}"
     expect run_command(train_autumn).stderr == copy_warning("december/{shown}", "autumn/{shown}")
@@ -1419,11 +1416,13 @@ test "an option that's out of range exits with 2" with scenarios {
 }
 
 test "--score-on can't be given twice, so neither folder's logs are saved over" with scenarios {
-  with_six_logs("december", () => {
-    write_file("january/7.log", iced_log)
-    outcome = run_command("{train_autumn} --score-on january --save december/5.log")
+  with_autumn(() => {
+    write_december("december")
+    write_file("january/10.log", "{arc}{arc}fault: iced wire\n")
+    before = read_file("december/7.log")
+    outcome = run_command("{train_autumn} --score-on january --save december/7.log")
     expect outcome.exit_code == 2 and outcome.stdout == "" and outcome.stderr.contains("--score-on")
-    expect read_file("december/5.log") == hot_log
+    expect read_file("december/7.log") == before
   })
 }
 
@@ -1438,7 +1437,8 @@ test "no option can be given twice, even with the same value" with scenarios {
     ("--score-on", "december"),
     ("--save", "tree.json"),
   )
-  with_six_logs("december", () => {
+  with_autumn(() => {
+    write_december("december")
     write_file("weights.txt", "")
     others = ["--phrases phrases.txt", "--save tree.json"].filter(it => not it.starts_with(option))
     once = "train autumn {option} {value} {others.join(" ")}"
