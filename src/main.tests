@@ -1,4 +1,5 @@
-// These tests run the real main on a simulated machine.
+// These tests run the real main on a simulated machine. tests/fixtures.tests has the folders that
+// they start from.
 import sim
 import system { any_path }
 import logs/layout { Layout }
@@ -6,8 +7,14 @@ import server/scenarios {
   CommandResult, check_all_or_nothing, check_concurrent, main_host, read_file, remove_file,
   run_command, start_command, write_file,
 }
+import ./tests/fixtures {
+  arc, autumn_rules, copy_warning, december_score, fault_warning, full_tree, heat, make_link,
+  phrase_warning, refused, timeout, train_all, train_autumn, train_weighted, with_autumn,
+  with_confusable_faults, with_depot, with_misspelt_weight, with_no_logs, with_rare_fault,
+  with_two_faults, write_december,
+}
 
-fn with_files(files: [(Str, Str)], scene: fn()) {
+pub fn with_files(files: [(Str, Str)], scene: fn()) {
   scenarios.run(
     main,
     autostart: false,
@@ -15,45 +22,6 @@ fn with_files(files: [(Str, Str)], scene: fn()) {
     scene,
   )
 }
-
-fn with_depot(scene: fn()) {
-  files = [
-    ("phrases", "pantograph arc\ndoor sensor timeout\n"),
-    ("logs/1", "06:00 pantograph arc\n06:01 pantograph arc\nfault: iced wire\n"),
-    ("logs/2", "06:00 pantograph arc, pantograph arc, pantograph arc\nfault: iced wire\n"),
-    ("logs/3", "06:00 pantograph arc\n06:05 door sensor timeout\nfault: door jam\n"),
-    ("logs/4", "06:00 door sensor timeout\nfault: door jam\n"),
-    ("logs/older/5", "06:00 pantograph arc\nfault: worn strip\n"),
-  ]
-  with_files(files, scene)
-}
-
-fn make_link(target: Str, at: Str) {
-  main_host().run_function(() => file_details.make_symlink(any_path(target), any_path(at)))
-}
-
-fn refused(message: Str) -> CommandResult {
-  CommandResult { exit_code: 1, stderr: "fault-tree: {message}\n" }
-}
-
-fn warning(phrase: Str) -> Text { "fault-tree: warning: \"{phrase}\" occurs in no log\n" }
-
-const train_all = "train logs --phrases phrases --hold-back 0"
-
-const full_tree = """
-  Trained on 5 logs, with 0 held back.
-
-  if "pantograph arc" <= 1:
-      if "door sensor timeout" <= 0:
-          -> worn strip (1 log: 1 worn strip)
-      else ("door sensor timeout" > 0):
-          -> door jam (2 logs: 2 door jam)
-  else ("pantograph arc" > 1):
-      -> iced wire (2 logs: 2 iced wire)
-
-  No logs were held back, so there's no score.
-
-  """
 
 test "train prints nested rules" with scenarios {
   with_depot(() => {
@@ -88,7 +56,7 @@ test "a leaf lists its commonest fault first, and control characters are replace
 }
 
 test "held-back logs are scored, and aren't trained on" with scenarios {
-  with_depot(() => {
+  with_no_logs(() => {
     // Each log has a fault of its own, so a tree can only be right about one that it has seen.
     for number in 0..10 {
       write_file("unique/{number}", "{"06:00 pantograph arc\n".repeat(number)}fault: f{number}")
@@ -120,7 +88,7 @@ test "holding logs back is like training without them, and then predicting them"
   percent: Percent,
   seed: u64,
 ) with scenarios {
-  with_depot(() => {
+  with_no_logs(() => {
     options = "--phrases phrases --min-leaf 1 --seed {seed}"
     for number, log in logs {
       write_log("all/{number}", log)
@@ -159,7 +127,7 @@ test "holding logs back is like training without them, and then predicting them"
 }
 
 test "the options' defaults are those in README.md" with scenarios {
-  with_depot(() => {
+  with_no_logs(() => {
     for number in 0..30 {
       write_file("unique/{number}", "{"06:00 pantograph arc\n".repeat(number)}fault: f{number}")
     }
@@ -167,7 +135,7 @@ test "the options' defaults are those in README.md" with scenarios {
     options = "--max-depth 4 --min-leaf 2 --hold-back 20 --seed 1"
     report = run_command("train unique --phrases phrases {options}").stdout
     expect run_command("train unique --phrases phrases")
-      == CommandResult { stdout: report, stderr: warning("door sensor timeout") }
+      == CommandResult { stdout: report, stderr: phrase_warning("door sensor timeout") }
   })
 }
 
@@ -300,7 +268,7 @@ test "predict counts the events of a log whose lines end in CR alone" with scena
 }
 
 test "no name from a file reaches the terminal with a control character in it" with scenarios {
-  with_depot(() => {
+  with_no_logs(() => {
     write_file("phrases", "a\u{1b}rc")
     for number in 0..8 {
       write_file(
@@ -325,24 +293,9 @@ test "predict goes on past a bad log, and then exits with 1" with scenarios {
   })
 }
 
-// Two logs of each of two faults, which "pantograph arc" tells apart.
-fn with_small_depot(phrases: Str, scene: fn()) {
-  files = [
-    ("phrases", phrases),
-    ("logs/1", "07:00 pantograph arc\n07:01 line voltage dip\nfault: iced wire\n"),
-    (
-      "logs/2",
-      "07:00 pantograph arc\n07:01 pantograph arc\n07:02 line voltage dip\nfault: iced wire\n",
-    ),
-    ("logs/3", "07:00 door sensor timeout\nfault: door jam\n"),
-    ("logs/4", "07:00 door sensor timeout\n07:05 departed\nfault: door jam\n"),
-  ]
-  with_files(files, scene)
-}
-
 test "predict refuses a log with no events, even if the tree is one leaf" with scenarios {
   (depth, contents) = each((4, ""), (0, "\n"))
-  with_small_depot("pantograph arc\n", () => {
+  with_two_faults("pantograph arc\n", () => {
     expect run_command("{train_all} --max-depth {depth} --save tree").exit_code == 0
     write_file("empty.log", contents)
     expect run_command("predict tree empty.log") == refused("empty.log: the log has no events")
@@ -362,7 +315,7 @@ test "predict answers for a log with any event, but not for one with just a labe
         the leaf holds 2 logs: 2 door jam
 
     """
-  with_small_depot("line voltage dpi\npantograph arc\n", () => {
+  with_two_faults("line voltage dpi\npantograph arc\n", () => {
     expect run_command("{train_all} --save tree").exit_code == 0
     write_file("arc.log", "08:00 pantograph arc\n")
     write_file("label.log", "\n  \nfault: iced wire\n")
@@ -413,7 +366,7 @@ test "predict names a fault for exactly the logs that have an event" (logs: NewL
 }
 
 test "train still uses a labelled log with no events" with scenarios {
-  with_small_depot("pantograph arc\n", () => {
+  with_two_faults("pantograph arc\n", () => {
     write_file("logs/5", "fault: door jam\n")
     expect run_command(train_all) == CommandResult {
       stdout: """
@@ -432,7 +385,7 @@ test "train still uses a labelled log with no events" with scenarios {
 }
 
 test "train warns of a misspelt phrase, and still prints and saves the tree" with scenarios {
-  with_small_depot("line voltage dpi\npantograph arc\n", () => {
+  with_two_faults("line voltage dpi\npantograph arc\n", () => {
     expect run_command("{train_all} --save tree") == CommandResult {
       stdout: """
         Trained on 4 logs, with 0 held back.
@@ -445,7 +398,7 @@ test "train warns of a misspelt phrase, and still prints and saves the tree" wit
         No logs were held back, so there's no score.
 
         """,
-      stderr: warning("line voltage dpi"),
+      stderr: phrase_warning("line voltage dpi"),
     }
 
     expect saved.decode(read_file("tree") else "").phrases == ["line voltage dpi", "pantograph arc"]
@@ -454,7 +407,7 @@ test "train warns of a misspelt phrase, and still prints and saves the tree" wit
 
 test "a phrase that's only in a label is warned of, and one that's just unused isn't"
     with scenarios {
-  with_small_depot("pantograph arc\niced wire\n", () => {
+  with_two_faults("pantograph arc\niced wire\n", () => {
     expect run_command("{train_all} --max-depth 0") == CommandResult {
       stdout: """
         Trained on 4 logs, with 0 held back.
@@ -464,7 +417,7 @@ test "a phrase that's only in a label is warned of, and one that's just unused i
         No logs were held back, so there's no score.
 
         """,
-      stderr: warning("iced wire"),
+      stderr: phrase_warning("iced wire"),
     }
   })
 }
@@ -472,22 +425,22 @@ test "a phrase that's only in a label is warned of, and one that's just unused i
 test "a warning shows the whole phrase, as the rules do" with scenarios {
   phrase =
     each("a\u{1b}[2Jb", "a\tb", "a\u{202e}b", "a\u{2028}b", "a\u{85}b", `"é\"`, "ab".repeat(600))
-  with_small_depot(phrase, () => {
+  with_two_faults(phrase, () => {
     stderr = run_command(train_all).stderr
     for number in [1, 2] {
       write_file("logs/{number}", "07:00 {phrase}\nfault: iced wire")
     }
 
     rule = run_command(train_all).stdout.lines()[2]
-    expect stderr == warning(rule.trim_prefix(`if "`).trim_suffix(`" <= 0:`))
+    expect stderr == phrase_warning(rule.trim_prefix(`if "`).trim_suffix(`" <= 0:`))
   })
 }
 
 test "there are warnings only if a tree is grown, even one that can't be saved" with scenarios {
-  with_small_depot("dpi\n", () => {
+  with_two_faults("dpi\n", () => {
     expect run_command("{train_all} --save gone/tree") == CommandResult {
       exit_code: 1,
-      stderr: warning("dpi") + refused("gone/tree: no such file or folder").stderr,
+      stderr: phrase_warning("dpi") + refused("gone/tree: no such file or folder").stderr,
     }
 
     expect run_command("{train_all} --min-leaf 5")
@@ -504,59 +457,23 @@ test "the warnings name the phrases that no event has, in order, whatever is hel
   depth: Few,
 ) with scenarios {
   // The last two are only in a label and in a timestamp.
-  with_small_depot("timeout\nrare\narc\nf0\n06", () => {
+  with_two_faults("timeout\nrare\narc\nf0\n06", () => {
     for number, log in logs { write_log("all/{number}", log) }
     write_file("all/rare", "06:00 rarely\nfault: f0")
 
     var expected = ""
-    if logs.all(log => log.timeouts == 0) { expected.add(warning("timeout")) }
-    if logs.all(log => log.arcs == 0) { expected.add(warning("arc")) }
+    if logs.all(log => log.timeouts == 0) { expected.add(phrase_warning("timeout")) }
+    if logs.all(log => log.arcs == 0) { expected.add(phrase_warning("arc")) }
 
     options = "--min-leaf 1 --max-depth {depth} --hold-back {percent} --seed {seed}"
     outcome = run_command("train all --phrases phrases {options}")
-    expect outcome.stderr == expected + warning("f0") + warning("06")
+    expect outcome.stderr == expected + phrase_warning("f0") + phrase_warning("06")
     expect outcome.exit_code == 0
   })
 }
 
-const timeout = "07:01 door sensor timeout\n"
-const heat = "07:02 axle temperature high\n"
-
-// Each run is a number of logs in a row that have the same events and fault.
-fn with_bearing_depot(runs: [(Size, Text, Str)], scene: fn()) {
-  with_files([("phrases", "door sensor timeout\naxle temperature high\n")], () => {
-    var number = 0
-    for (size, events, fault) in runs {
-      for _ in 0..size {
-        number += 1
-        write_file("logs/{number.zero_pad(2)}", "07:00 departed\n{events}fault: {fault}\n")
-      }
-    }
-
-    scene()
-  })
-}
-
-fn with_twenty_logs(scene: fn()) {
-  runs: List<(Size, Text, Str)> = [
-    (4, timeout, "door jam"),
-    (5, timeout + heat, "door jam"),
-    (1, "", "door jam"),
-    (1, "", "air leak"),
-    (1, heat, "air leak"),
-    (2, "", "air leak"),
-    (1, timeout, "air leak"),
-    (1, "", "air leak"),
-    (1, heat, "hot bearing"),
-    (1, timeout + heat + heat, "hot bearing"),
-    (1, heat, "hot bearing"),
-    (1, timeout + heat, "hot bearing"),
-  ]
-  with_bearing_depot(runs, scene)
-}
-
 test "the score says what each fault was taken for" with scenarios {
-  with_twenty_logs(() => {
+  with_confusable_faults(() => {
     expect run_command("train logs --phrases phrases --hold-back 50") == CommandResult {
       stdout: """
         Trained on 10 logs, with 10 held back.
@@ -583,24 +500,8 @@ test "the score says what each fault was taken for" with scenarios {
   })
 }
 
-const train_weighted = "train logs --phrases phrases --weights weights.txt"
-
-fn with_ten_logs(scene: fn()) {
-  runs: List<(Size, Text, Str)> = [
-    (2, timeout, "door jam"),
-    (3, timeout + heat, "door jam"),
-    (3, "", "air leak"),
-    (1, heat, "hot bearing"),
-    (1, timeout + heat, "hot bearing"),
-  ]
-  with_bearing_depot(runs, () => {
-    write_file("weights.txt", "\n 5\thot bearing \r\n1 door jam\n")
-    scene()
-  })
-}
-
 test "a weight gets a rare fault named, in the rules and by the saved tree" with scenarios {
-  with_ten_logs(() => {
+  with_rare_fault(() => {
     expect run_command("{train_weighted} --hold-back 0 --max-depth 1 --save tree")
       == CommandResult {
         stdout: """
@@ -629,7 +530,7 @@ test "a weight gets a rare fault named, in the rules and by the saved tree" with
 }
 
 test "the score shows a weight's price, in real logs" with scenarios {
-  with_twenty_logs(() => {
+  with_confusable_faults(() => {
     write_file("weights.txt", "5 hot bearing\n")
     expect run_command("{train_weighted} --hold-back 50") == CommandResult {
       stdout: """
@@ -658,7 +559,7 @@ test "the score shows a weight's price, in real logs" with scenarios {
 }
 
 test "weights of 1 change nothing" with scenarios {
-  with_twenty_logs(() => {
+  with_confusable_faults(() => {
     write_file("weights.txt", each("", "1 hot bearing\n1 door jam\n1 air leak"))
     expect run_command("{train_weighted} --save weighted")
       == run_command("train logs --phrases phrases --save plain")
@@ -668,7 +569,7 @@ test "weights of 1 change nothing" with scenarios {
 }
 
 test "--save never writes over the weights file" with scenarios {
-  with_ten_logs(() => {
+  with_rare_fault(() => {
     before = read_file("weights.txt")
     expect run_command(
       "{train_weighted} --hold-back 0 --save {each("weights.txt", "logs/../weights.txt")}"
@@ -683,7 +584,7 @@ test "a bad or missing weights file is refused, and nothing is trained" with sce
     ("7", "there's no fault after the weight"),
     ("3 hot bearing", "the fault is listed twice"),
   )
-  with_ten_logs(() => {
+  with_rare_fault(() => {
     write_file("weights.txt", "3 hot bearing\n\n{line}\n")
     expect run_command("{train_weighted} --save tree") == refused("weights.txt:3: {problem}")
     expect run_command("{train_all} --weights x --save tree")
@@ -692,17 +593,8 @@ test "a bad or missing weights file is refused, and nothing is trained" with sce
   })
 }
 
-fn fault_warning(fault: Str) -> Text { "fault-tree: warning: no log has the fault \"{fault}\"\n" }
-
-fn with_four_logs(scene: fn()) {
-  with_bearing_depot([(3, "", "door jam"), (1, heat + heat, "hot bearing")], () => {
-    write_file("weights.txt", "3 hot bearing\n100 hot baering\n")
-    scene()
-  })
-}
-
 test "a misspelt fault is warned of, and a weight doesn't fill a leaf or win a tie" with scenarios {
-  with_four_logs(() => {
+  with_misspelt_weight(() => {
     expect run_command("{train_weighted} --hold-back 0 --min-leaf 2") == CommandResult {
       stdout: """
         Trained on 4 logs, with 0 held back.
@@ -712,15 +604,15 @@ test "a misspelt fault is warned of, and a weight doesn't fill a leaf or win a t
         No logs were held back, so there's no score.
 
         """,
-      stderr: warning("door sensor timeout") + fault_warning("hot baering"),
+      stderr: phrase_warning("door sensor timeout") + fault_warning("hot baering"),
     }
   })
 }
 
 test "faults are warned of only if a tree is grown, even one that can't be saved" with scenarios {
-  with_four_logs(() => {
+  with_misspelt_weight(() => {
     expect run_command("{train_weighted} --save gone/tree").stderr
-      == warning("door sensor timeout")
+      == phrase_warning("door sensor timeout")
         + fault_warning("hot baering")
         + refused("gone/tree: no such file or folder").stderr
     expect run_command("{train_weighted} --min-leaf 5")
@@ -730,7 +622,7 @@ test "faults are warned of only if a tree is grown, even one that can't be saved
 
 test "a warning shows the whole fault, with no control characters" with scenarios {
   long = "ab".repeat(600)
-  with_ten_logs(() => {
+  with_rare_fault(() => {
     write_file("weights.txt", "2 \u{1b}[2J{long}")
     expect run_command(train_weighted).stderr == fault_warning("\u{fffd}[2J{long}")
   })
@@ -747,50 +639,11 @@ test "the warnings name the listed faults that no log has, in order, whatever is
     absent = ["f2", "F1", "f0", "f1"].filter(name => logs.all(log => "f{log.fault}" != name))
     options = "--min-leaf 1 --hold-back {percent} --seed {seed}"
     outcome = run_command("train all --phrases phrases --weights weights {options}")
-    expect outcome.stderr == warning("dpi") + absent.map(name => fault_warning(name)).join("")
+    expect outcome.stderr
+      == phrase_warning("dpi") + absent.map(name => fault_warning(name)).join("")
     expect outcome.exit_code == 0
   })
 }
-
-const train_autumn = "train autumn --phrases phrases.txt --score-on december"
-const arc = "07:00 pantograph arc\n"
-
-fn with_autumn(scene: fn()) {
-  with_files([("phrases.txt", "pantograph arc\ndoor sensor timeout\n")], () => {
-    write_file("autumn/1.log", "{timeout}fault: door jam\n")
-    write_file("autumn/2.log", "{timeout}{timeout}fault: door jam\n")
-    write_file("autumn/3.log", "{timeout}{arc}fault: door jam\n")
-    write_file("autumn/4.log", "{arc}{arc}fault: iced wire\n")
-    write_file("autumn/5.log", "{arc.repeat(3)}fault: iced wire\n")
-    write_file("autumn/6.log", "{arc}{arc}{timeout}fault: iced wire\n")
-    scene()
-  })
-}
-
-fn write_december(folder: Str) {
-  write_file("{folder}/7.log", "{timeout.repeat(3)}fault: door jam\n")
-  write_file("{folder}/8.log", "{arc.repeat(4)}fault: iced wire\n")
-  write_file("{folder}/9.log", "{arc}fault: iced wire\n")
-}
-
-const autumn_rules = """
-  Trained on 6 logs, with 3 held back.
-
-  if "pantograph arc" <= 1:
-      -> door jam (3 logs: 3 door jam)
-  else ("pantograph arc" > 1):
-      -> iced wire (3 logs: 3 iced wire)
-
-
-  """
-
-const december_score = """
-  Score on the held-back logs: 2 of 3 right (66%)
-      door jam: 1 of 1 right (100%)
-      iced wire: 1 of 2 right (50%)
-          1 taken for door jam
-
-  """
 
 test "--score-on scores the chosen logs, as predict answers for them" with scenarios {
   with_autumn(() => {
@@ -842,11 +695,13 @@ test "a chosen log counts for the warnings, and its fault has a row even if it's
       """
     copied = copy_warning("december/7.log", "autumn/1.log")
     expect run_command("{train_autumn} --seed 7")
-      == CommandResult { stdout, stderr: warning("wheel slp") + copied }
+      == CommandResult { stdout, stderr: phrase_warning("wheel slp") + copied }
 
     write_file("weights.txt", "5 hot bearing\n5 air leak\n")
-    expect run_command("{train_autumn} --weights weights.txt")
-      == CommandResult { stdout, stderr: warning("wheel slp") + fault_warning("air leak") + copied }
+    expect run_command("{train_autumn} --weights weights.txt") == CommandResult {
+      stdout,
+      stderr: phrase_warning("wheel slp") + fault_warning("air leak") + copied,
+    }
   })
 }
 
@@ -986,7 +841,7 @@ test "--score-on is like training without the chosen logs, and then predicting t
   is_inside: Bool,
   seed: u64,
 ) with scenarios {
-  with_depot(() => {
+  with_no_logs(() => {
     write_file("weights", "3 f1")
     options = "--phrases phrases --weights weights --min-leaf 1"
     for number, log in training { write_log("all/{number}", log) }
@@ -1027,10 +882,6 @@ test "--save never writes into the --score-on folder" with scenarios {
     expect read_file(destination) == before
     expect run_command("{train_autumn} --save december.json").exit_code == 0
   })
-}
-
-fn copy_warning(held_back: Str, training: Str) -> Text {
-  "fault-tree: warning: {held_back} is a copy of {training}\n"
 }
 
 const hot_log = "2026-12-05 06:00 axle hot\n2026-12-05 06:01 axle hot\nfault: hot bearing\n"
@@ -1158,7 +1009,7 @@ test "copies are warned of last, and only if a tree is grown, even one that can'
     write_file("weights.txt", "2 ice")
     for folder in ["autumn", "december"] { write_file("{folder}/10.log", hot_log) }
     expect run_command("{train_autumn} --weights weights.txt --save gone/tree").stderr
-      == warning("dpi")
+      == phrase_warning("dpi")
         + fault_warning("ice")
         + copy_warning("december/10.log", "autumn/10.log")
         + refused("gone/tree: no such file or folder").stderr
@@ -1374,7 +1225,7 @@ test "predict refuses a tree whose weights are damaged" with scenarios {
     ("[1,1]", "there has to be one weight for each fault"),
     ("[1,101,1]", `"weights[1]": must be 1 to 100`),
   )
-  with_ten_logs(() => {
+  with_rare_fault(() => {
     expect run_command("{train_weighted} --hold-back 0 --save tree").exit_code == 0
     write_file("damaged", (read_file("tree") else "").replace("[1,1,5]", weights))
     expect run_command("predict damaged logs/01")
