@@ -7,6 +7,7 @@ import server/scenarios {
   CommandResult, check_all_or_nothing, check_concurrent, main_host, read_file, remove_file,
   run_command, start_command, write_file,
 }
+import ./tests/drawn_logs { DrawnLogs, Few, is_predicted_right, write_log }
 import ./tests/fixtures {
   arc, autumn_rules, copy_warning, december_score, fault_warning, full_tree, heat, make_link,
   phrase_warning, refused, timeout, train_all, train_autumn, train_weighted, with_autumn,
@@ -73,16 +74,6 @@ test "held-back logs are scored, and aren't trained on" with scenarios {
   })
 }
 
-type Few = Int where 0 <= it <= 2
-data DrawnLog { arcs: Few, timeouts: Few, fault: Few }
-type DrawnLogs = List<DrawnLog> where 1 <= it.size <= 12
-
-fn write_log(path: Str, log: DrawnLog) {
-  events =
-    "06:00 pantograph arc\n".repeat(log.arcs) + "06:01 door sensor timeout\n".repeat(log.timeouts)
-  write_file(path, "{events}fault: f{log.fault}")
-}
-
 test "holding logs back is like training without them, and then predicting them" (
   logs: DrawnLogs,
   percent: Percent,
@@ -112,16 +103,7 @@ test "holding logs back is like training without them, and then predicting them"
     expect read_file("scored") == read_file("plain")
     if held_back.is_empty() { return }
 
-    // A log with no events is scored, but `predict` needs one. This one changes no count.
-    for number in held_back {
-      if logs[number].arcs + logs[number].timeouts == 0 {
-        write_file("all/{number}", "06:00 departed")
-      }
-    }
-
-    answers =
-      run_command("predict plain {held_back.map(number => "all/{number}").join(" ")}").stdout
-    right = held_back.count(number => answers.contains("all/{number}: f{logs[number].fault}\n"))
+    right = held_back.count(number => is_predicted_right("plain", "all/{number}", logs[number]))
     expect report.contains("\nScore on the held-back logs: {right} of {held_back.size} right")
   })
 }
@@ -853,21 +835,15 @@ test "--score-on is like training without the chosen logs, and then predicting t
       run_command("train all {options} --score-on {folder} --seed {seed} --save scored").stdout
     expect read_file("scored") == read_file("plain")
 
-    var answers = List<(Int, Text)>()
+    var answers = List<(Int, Bool)>()
     for number, log in chosen {
-      // A log with no events is scored, but `predict` needs one. This one changes no count.
-      name = "{folder}/{number}"
-      if log.arcs + log.timeouts == 0 { write_file(name, "06:00 departed") }
-      answer = run_command("predict scored {name}").stdout.lines()[0]
-      answers.push((log.fault, answer.trim_prefix("{name}: ")))
+      answers.push((log.fault, is_predicted_right("scored", "{folder}/{number}", log)))
     }
 
-    right = answers.count(((fault, answer)) => answer == "f{fault}")
+    right = answers.count(answer => answer.1)
     expect report.contains("\nScore on the held-back logs: {right} of {chosen.size} right")
     for fault, own in answers.group_by(((fault, _)) => fault) {
-      expect report.contains(
-        "\n    f{fault}: {own.count(((_, answer)) => answer == "f{fault}")} of {own.size} right"
-      )
+      expect report.contains("\n    f{fault}: {own.count(answer => answer.1)} of {own.size} right")
     }
   })
 }
