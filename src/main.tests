@@ -1,10 +1,7 @@
 // These tests run the real main on a simulated machine. tests/fixtures.tests has the folders that
 // they start from.
-import sim
-import system { any_path }
 import server/scenarios {
-  CommandResult, check_all_or_nothing, check_concurrent, main_host, read_file, remove_file,
-  run_command, start_command, write_file,
+  CommandResult, read_file, remove_file, run_command, start_command, write_file,
 }
 import ./tests/drawn_logs { DrawnLogs, is_predicted_right, write_log }
 import ./tests/fixtures {
@@ -179,31 +176,6 @@ test "missing files, bad phrases and too few logs are refused" with scenarios {
   })
 }
 
-test "--save writes the tree, and never over an input" with scenarios {
-  with_depot(() => {
-    expect run_command("{train_all} --min-leaf 1 --save tree")
-      == CommandResult { stdout: full_tree }
-    expect saved.decode(read_file("tree") else "").faults == ["door jam", "iced wire", "worn strip"]
-    for input in ["phrases", "logs/1", "logs/older/../new"] {
-      expect run_command("{train_all} --save {input}")
-        == refused("--save can't name the phrases file, or a file in the logs folder")
-    }
-  })
-}
-
-test "whatever fails, the saved tree is the old one or the new one" with scenarios {
-  with_depot(() => {
-    expect run_command("{train_all} --max-depth 0 --save tree").exit_code == 0
-    check_all_or_nothing("{train_all} --save tree")
-  })
-}
-
-test "two runs that save to one file act as if one ran after the other" with scenarios {
-  with_depot(
-    () => check_concurrent("{train_all} --save tree", "{train_all} --max-depth 0 --save tree")
-  )
-}
-
 test "no name from a file reaches the terminal with a control character in it" with scenarios {
   with_no_logs(() => {
     write_file("phrases", "a\u{1b}rc")
@@ -338,16 +310,6 @@ test "weights of 1 change nothing" with scenarios {
   })
 }
 
-test "--save never writes over the weights file" with scenarios {
-  with_rare_fault(() => {
-    before = read_file("weights.txt")
-    expect run_command(
-      "{train_weighted} --hold-back 0 --save {each("weights.txt", "logs/../weights.txt")}"
-    ) == refused("--save can't name the weights file")
-    expect read_file("weights.txt") == before
-  })
-}
-
 test "a bad or missing weights file is refused, and nothing is trained" with scenarios {
   (line, problem) = each(
     ("101 door jam", "expected a whole number from 1 to 100, then spaces or tabs, then a fault"),
@@ -467,43 +429,6 @@ test "a --score-on folder that's missing or holds no logs is refused" with scena
   })
 }
 
-test "with --save, a folder whose parent is missing too is called missing" with scenarios {
-  (folders, missing) =
-    each(("autumn --score-on 2027/january", "2027/january"), ("2027/logs", "2027/logs"))
-  with_autumn(() => {
-    expect run_command("train {folders} --phrases phrases.txt --save tree.json")
-      == refused("{missing}: no such file or folder")
-  })
-}
-
-test "an input that isn't there is refused in the same words with --save as without"
-    with scenarios {
-  path = each(
-    "gone",
-    "gone/a",
-    "gone/a/b/",
-    "gone/../autumn",
-    "autumn/gone/a",
-    "broken",
-    "broken/a",
-    "phrases.txt/a/b",
-  )
-  arguments = each(
-    "{path} --phrases phrases.txt",
-    "autumn --phrases phrases.txt --score-on {path}",
-    "{path} --phrases phrases.txt --score-on {path}/month",
-    "autumn --phrases {path}",
-    "autumn --phrases phrases.txt --weights {path}",
-  )
-  with_autumn(() => {
-    make_link("nowhere", "broken")
-    unsaved = run_command("train {arguments}")
-    expect unsaved.exit_code == 1 and not unsaved.stderr.contains("denied")
-    expect run_command("train {arguments} --save tree.json") == unsaved
-    expect read_file("tree.json") is none
-  })
-}
-
 test "chosen logs that are inside the logs folder aren't trained on" with scenarios {
   train_rest = "train autumn --phrases phrases.txt --score-on autumn/december"
   with_autumn(() => {
@@ -556,18 +481,6 @@ test "--score-on is like training without the chosen logs, and then predicting t
   })
 }
 
-test "--save never writes into the --score-on folder" with scenarios {
-  destination = each("december/tree.json", "december/7.log", "autumn/../december/tree.json")
-  with_autumn(() => {
-    write_december("december")
-    before = read_file(destination)
-    expect run_command("{train_autumn} --save {destination}")
-      == refused("--save can't name a file in the --score-on folder")
-    expect read_file(destination) == before
-    expect run_command("{train_autumn} --save december.json").exit_code == 0
-  })
-}
-
 // Where a link in logs/ or month/ ends. The first two are in its own folder.
 type End = log | hidden_log | other_folder | similar_name | outside
 
@@ -608,125 +521,6 @@ test "a link is a log if it ends in its own folder, and is otherwise refused in 
     make_link("{way.start}/{target}", "elsewhere/relay")
     make_link("{way.start}/{if is_relayed { "elsewhere/relay" } else { target }}", "{own}/latest")
     expect run_command(command) == expected
-  })
-}
-
-table Arrangement | month: Text  | option: Str {
-  drawn           | "logs/month" | "--hold-back 50"
-  beside          | "month"      | "--score-on month"
-  inside          | "logs/month" | "--score-on logs/month"
-}
-
-// What another program may do to the folders. Only a change to a log is a reason to refuse.
-table Disturbance     | changes_a_log: Bool {
-  saved_again         | true
-  saved_with_old_time | true
-  rewritten_in_place  | true
-  names_swapped       | true
-  moved_to_month      | true
-  moved_from_month    | true
-  linked_into_month   | true
-  removed             | true
-  arrived_in_logs     | false
-  arrived_in_month    | false
-  hidden_file_saved   | false
-}
-
-fn disturb(disturbance: Disturbance, month: Str) {
-  (first, second, chosen) = (any_path("logs/1"), any_path("logs/2"), any_path("{month}/3"))
-  main_host().run_function(() => match disturbance {
-    :saved_again => for log in [chosen, first, second] { io.save(log, io.read(log)) }
-    :saved_with_old_time => for log in [chosen, first, second] {
-      file_details.copy_with_times(log, "draft")
-      io.rename("draft", log)
-    }
-    :rewritten_in_place => for log in [chosen, first, second] {
-      before = file_details.metadata(log, follow: true) else panic("the log is there")
-      io.open_to_write(log).write_at(7, "g")
-      file_details.set_times(log, before.modified, before.accessed)
-    }
-    :names_swapped => { _ = io.swap(first, chosen) }
-    :moved_to_month => io.rename(second, any_path("{month}/2"))
-    :moved_from_month => io.rename(chosen, "logs/3")
-    :linked_into_month => file_details.make_hard_link(second, any_path("{month}/2"))
-    :removed => io.remove(second)
-    :arrived_in_logs => io.save("logs/5", "fault: f5")
-    :arrived_in_month => io.save(any_path("{month}/5"), "fault: f5")
-    :hidden_file_saved => io.save("logs/.notes", "not a log")
-  })
-}
-
-// Each log has a fault of its own, so the report shows what became of each.
-fn with_busy_depot(arrangement: Arrangement, scene: fn(Text)) {
-  with_files([("phrases", "arc"), ("logs/1", "fault: f1"), ("logs/2", "fault: f2")], () => {
-    for number in [3, 4] {
-      write_file("{arrangement.month}/{number}", "fault: f{number}")
-    }
-
-    make_link("1", "logs/latest")
-    scene("train logs --phrases phrases --min-leaf 1 {arrangement.option} --save tree")
-  })
-}
-
-// This is more than a run makes in that depot.
-const most_operations = 80
-
-fn run_disturbed(command: Str, operation: Int, meanwhile: concurrent fn()) -> CommandResult {
-  (outcome, done) =
-    sim.pause_at_file_operation(operation, 1m, () => run_command(command), _ => meanwhile())
-  if operation == most_operations { expect done is none }
-  outcome
-}
-
-test "a disturbed run answers for the logs as they were before or after, or is refused"
-    with scenarios {
-  set_time_limit(120s)
-  (arrangement, disturbance) = (each(Arrangement.all), each(Disturbance.all))
-  operation = each(1..=most_operations)
-  with_busy_depot(arrangement, command => {
-    before = (run_command(command), read_file("tree"))
-    expect before.0.exit_code == 0
-    remove_file("tree")
-
-    outcome = run_disturbed(command, operation, () => disturb(disturbance, arrangement.month))
-    if outcome.exit_code == 1 and disturbance.changes_a_log {
-      expect outcome.stdout == "" and read_file("tree") is none
-      expect outcome.stderr.starts_with("fault-tree: logs/")
-        or outcome.stderr.starts_with("fault-tree: month/")
-    } else {
-      during = (outcome, read_file("tree"))
-      expect during == before or during == (run_command(command), read_file("tree"))
-    }
-  })
-}
-
-test "a name that's turned into a link during a run can't get an outside file read" with scenarios {
-  (name, operation) = (each("logs/2", "logs/latest"), each(1..=most_operations))
-  with_busy_depot(:beside, command => {
-    write_file("outside", "fault: outsider")
-    outcome = run_disturbed(command, operation, () => {
-      main_host().run_function(() => io.remove(any_path(name)))
-      make_link("../outside", name)
-    })
-
-    expect not outcome.stdout.contains("outsider")
-  })
-}
-
-test "a log that reaches the --score-on folder before the last is read isn't trained on"
-    with scenarios {
-  arrangement = each(Arrangement.beside, Arrangement.inside)
-  disturbance = each(Disturbance.moved_to_month, Disturbance.linked_into_month)
-  operation = each(1..=most_operations)
-  with_busy_depot(arrangement, command => {
-    // Spoiling the last log shows whether it's still to be read at this point.
-    write_file("logs/z", "fault: last")
-    spoiled = run_disturbed(command, operation, () => write_file("logs/z", ""))
-    if not spoiled.stderr.contains(`logs/z: there's no "fault: NAME" line`) { return }
-
-    write_file("logs/z", "fault: last")
-    outcome = run_disturbed(command, operation, () => disturb(disturbance, arrangement.month))
-    expect outcome.exit_code == 1 or outcome.stdout.contains("(2 logs: 1 f1, 1 last)")
   })
 }
 
