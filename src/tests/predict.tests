@@ -53,6 +53,54 @@ test "predict counts the events of a log whose lines end in CR alone" with scena
   })
 }
 
+test "overlapping phrases are counted alike by train and predict" with scenarios {
+  files = [
+    ("phrases", "retry retry\nsensor timeout\ndoor sensor timeout\n"),
+    ("logs/1.log", "07:00 retry retry\nfault: air leak\n"),
+    ("logs/2.log", "07:00 retry\n07:00 retry\nfault: air leak\n"),
+    ("logs/3.log", "07:00 retry retry\n07:00 door sensor timeout\nfault: door jam\n"),
+    ("logs/4.log", "07:00 door sensor timeout\nfault: door jam\n"),
+    ("logs/5.log", "07:00 retry retry retry\nfault: inverter trip\n"),
+    ("logs/6.log", "07:00 retry retry retry retry\nfault: inverter trip\n"),
+    ("bad.log", "07:00 departed\nretry retry\n"),
+    ("b.log", "07:00 retry retry retry retry retry\n"),
+  ]
+  with_files(files, () => {
+    expect run_command("{train_all} --save tree.json") == CommandResult {
+      stdout: """
+        Trained on 6 logs, with 0 held back.
+
+        if "retry retry" <= 1:
+            if "sensor timeout" <= 0:
+                -> air leak (2 logs: 2 air leak)
+            else ("sensor timeout" > 0):
+                -> door jam (2 logs: 2 door jam)
+        else ("retry retry" > 1):
+            -> inverter trip (2 logs: 2 inverter trip)
+
+        No logs were held back, so there's no score.
+
+        """,
+    }
+
+    events = "07:00 door sensor timeout\n07:00 axle sensor timeout\n07:00 retry retry\n"
+    write_file("a.log", "fault: air leak\n{events}fault: iced wire\n")
+    expect run_command("predict tree.json a.log bad.log b.log") == CommandResult {
+      ..refused(`bad.log:2: expected a timestamp and an event, or "fault: NAME"`),
+      stdout: """
+        a.log: door jam
+            "retry retry" occurs 1 time (<= 1)
+            "sensor timeout" occurs 2 times (> 0)
+            the leaf holds 2 logs: 2 door jam
+        b.log: inverter trip
+            "retry retry" occurs 4 times (> 1)
+            the leaf holds 2 logs: 2 inverter trip
+
+        """,
+    }
+  })
+}
+
 test "a tree that was saved before there were weights gives the same answers" with scenarios {
   old_tree = concat([
     `{"phrases":["door sensor timeout","axle temperature high"],`,
@@ -171,6 +219,19 @@ test "predict refuses a damaged tree" with scenarios {
     write_file("damaged", (read_file("tree") else "").replace(`"phrase":0`, `"phrase":2`))
     expect run_command("predict damaged stormy")
       == refused("damaged: this isn't a saved tree: the tree doesn't fit its phrases and faults")
+  })
+}
+
+test "predict refuses a tree that splits on the phrase after its last" with scenarios {
+  tree_json = concat([
+    `{"phrases":["arc"],"faults":["door jam","iced wire"],`,
+    `"root":{"type":"branch","split":{"phrase":1,"threshold":0},`,
+    `"low":{"type":"leaf","mix":[2,0]},"high":{"type":"leaf","mix":[0,2]}}}`,
+  ])
+  with_files([("new.log", "07:00 arc\n")], () => {
+    write_file("tree.json", tree_json)
+    expect run_command("predict tree.json new.log")
+      == refused("tree.json: this isn't a saved tree: the tree doesn't fit its phrases and faults")
   })
 }
 

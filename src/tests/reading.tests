@@ -2,8 +2,8 @@
 import server/scenarios { CommandResult, read_file, remove_file, run_command, write_file }
 import /src/main { with_files }
 import ./fixtures {
-  arc, full_tree, make_link, refused, train_all, train_autumn, with_autumn, with_depot,
-  with_two_faults, write_december,
+  arc, full_tree, make_link, phrase_warning, refused, train_all, train_autumn, with_autumn,
+  with_depot, with_two_faults, write_december,
 }
 
 test "train reads files whose lines end in CR alone" with scenarios {
@@ -11,6 +11,39 @@ test "train reads files whose lines end in CR alone" with scenarios {
   with_depot(() => {
     write_file(name, (read_file(name) else "").replace("\n", "\r"))
     expect run_command("{train_all} --min-leaf 1") == CommandResult { stdout: full_tree }
+  })
+}
+
+test "one log can mix the forms of timestamp, and no phrase is counted in them" with scenarios {
+  stamps = ["2027-01-06T06:14:09Z", "2027-01-06 06:14:09.250", "06:15+01:00", "06:14"]
+  logs = [
+    (0, "door jam"),
+    (2, "iced wire"),
+    (5, "iced wire"),
+    (6, "iced wire"),
+    (7, "iced wire"),
+    (9, "door jam"),
+  ]
+  with_files([("phrases", "arc\n06\n")], () => {
+    for number, (arcs, fault) in logs {
+      events = List.filled_by(arcs, at => "{stamps[at % stamps.size]} pantograph arc\r").join("")
+      write_file("logs/{number + 1}.log", "06:14 departed\r{events}fault: {fault}\r")
+    }
+
+    expect run_command("{train_all} --max-depth 1") == CommandResult {
+      stdout: """
+        Trained on 6 logs, with 0 held back.
+
+        if "arc" <= 2:
+            -> door jam (2 logs: 1 door jam, 1 iced wire)
+        else ("arc" > 2):
+            -> iced wire (4 logs: 3 iced wire, 1 door jam)
+
+        No logs were held back, so there's no score.
+
+        """,
+      stderr: phrase_warning("06"),
+    }
   })
 }
 
@@ -92,6 +125,27 @@ test "the bad logs in both folders are named, and nothing is trained or saved" w
     }
 
     expect read_file("tree.json") is none
+  })
+}
+
+test "a malformed log is named with its line, and the chosen folder's come first" with scenarios {
+  files = [
+    ("phrases", "arc\n"),
+    ("logs/1.log", "07:00 arc\nfault: iced wire\nfault: door jam\n"),
+    ("logs/2.log", "07:00 arc\nfault: iced wire\n"),
+    ("logs/3.log", "07:00 arc\nfault:\n"),
+    ("december/4.log", "\n07:00\nfault: door jam\n"),
+  ]
+  with_files(files, () => {
+    expect run_command("train logs --phrases phrases --score-on december") == CommandResult {
+      exit_code: 1,
+      stderr: """
+        fault-tree: december/4.log:2: there's no event after the timestamp
+        fault-tree: logs/1.log:3: the log already has a different fault
+        fault-tree: logs/3.log:2: there's no name after "fault:"
+
+        """,
+    }
   })
 }
 

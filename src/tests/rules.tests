@@ -1,5 +1,6 @@
 // The rules that `train` prints.
 import server/scenarios { CommandResult, run_command, write_file }
+import /src/main { with_files }
 import ./fixtures { full_tree, train_all, with_depot, with_no_logs }
 
 test "train prints nested rules" with scenarios {
@@ -31,6 +32,28 @@ test "a leaf lists its commonest fault first, and control characters are replace
     write_file("logs/4", "fault: a\u{1b}[2J")
     expect run_command("{train_all} --max-depth 0").stdout.lines()[2]
       == "-> iced wire (5 logs: 2 iced wire, 1 a\u{fffd}[2J, 1 door jam, 1 worn strip)"
+  })
+}
+
+test "no split is made if none gains anything, though two in a row would" with scenarios {
+  files = [
+    ("phrases", "arc\ndip\n"),
+    ("logs/1.log", "07:00 departed\nfault: iced wire\n"),
+    ("logs/2.log", "07:00 arc\nfault: door jam\n"),
+    ("logs/3.log", "07:00 dip\nfault: door jam\n"),
+    ("logs/4.log", "07:00 arc\n07:00 dip\nfault: iced wire\n"),
+  ]
+  with_files(files, () => {
+    expect run_command("{train_all} --min-leaf 1") == CommandResult {
+      stdout: """
+        Trained on 4 logs, with 0 held back.
+
+        -> door jam (4 logs: 2 door jam, 2 iced wire)
+
+        No logs were held back, so there's no score.
+
+        """,
+    }
   })
 }
 

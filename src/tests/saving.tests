@@ -13,7 +13,7 @@ test "--save writes the tree, and never over an input" with scenarios {
     expect run_command("{train_all} --min-leaf 1 --save tree")
       == CommandResult { stdout: full_tree }
     expect saved.decode(read_file("tree") else "").faults == ["door jam", "iced wire", "worn strip"]
-    for input in ["phrases", "logs/1", "logs/older/../new"] {
+    for input in ["phrases", "logs/../phrases", "logs/1", "logs/older/../new"] {
       expect run_command("{train_all} --save {input}")
         == refused("--save can't name the phrases file, or a file in the logs folder")
     }

@@ -262,6 +262,44 @@ test "a warning shows both logs' whole names, with no control characters" with s
 
 // When the warnings are given, and in what order.
 
+test "phrases are warned of first, then faults and then copies, each in order" with scenarios {
+  files = [
+    ("phrases", "wheel slp\narc\ndpi\n"),
+    ("weights.txt", "5 hot baering\n2 iced wire\n1 air leak\n"),
+    ("logs/1.log", "07:00 departed\nfault: door jam\n"),
+    ("logs/2.log", "07:00 door open\nfault: door jam\n"),
+    ("logs/3.log", "07:00 arc\nfault: iced wire\n"),
+    ("logs/4.log", "07:00 arc\n07:00 arc\nfault: iced wire\n"),
+    ("december/1.log", "07:00 arc\n07:00 arc\nfault: iced wire\n"),
+    ("december/2.log", "07:00 arc\n07:00 door open\nfault: door jam\n"),
+    ("december/3.log", "07:00 departed\nfault: door jam\n"),
+  ]
+  with_files(files, () => {
+    expect run_command("{train_weighted} --score-on december") == CommandResult {
+      stdout: """
+        Trained on 4 logs, with 3 held back.
+
+        if "arc" <= 0:
+            -> door jam (2 logs: 2 door jam)
+        else ("arc" > 0):
+            -> iced wire (2 logs: 2 iced wire at weight 2)
+
+        Score on the held-back logs: 2 of 3 right (66%)
+            door jam: 1 of 2 right (50%)
+                1 taken for iced wire
+            iced wire: 1 of 1 right (100%)
+
+        """,
+      stderr: phrase_warning("wheel slp")
+        + phrase_warning("dpi")
+        + fault_warning("hot baering")
+        + fault_warning("air leak")
+        + copy_warning("december/1.log", "logs/4.log")
+        + copy_warning("december/3.log", "logs/1.log"),
+    }
+  })
+}
+
 test "a chosen log counts for the warnings, and its fault has a row even if it's new"
     with scenarios {
   with_autumn(() => {
