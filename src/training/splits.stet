@@ -5,7 +5,7 @@ part proofs/splits
 
 import json { Json }
 import ./examples {
-  Example, Shape, Weight, WeightedMix, is_weighted_mix_of, weight_of, weight_with, weighted_mix_of,
+  Example, Shape, WeightedMix, is_weighted_mix_of, weight_of, weight_with, weighted_mix_of,
 }
 import ./gini { Fraction, fraction, group, is_above }
 

@@ -1,10 +1,10 @@
 // Why a weight of N grows the tree that N copies of a log would. There's no code here.
 pub module
 
-import ./examples { Example, Shape, weight_of, weight_with, with_fault }
-import ./gini { is_above }
-import ./splits { Split, gain_of, high_side, holds_against, is_allowed, is_best, low_side }
-import ./tree { Node, is_grown_from }
+import ../examples { Example, Shape, weight_of, weight_with, with_fault }
+import ../gini
+import ../splits { Split, gain_of, high_side, holds_against, is_allowed, is_best, low_side }
+import ../tree { Node, is_grown_from }
 
 spec fn copies_of(log: Example, times: Int) -> [Example] {
   if times <= 0 { [] } else { copies_of(log, times - 1) + [Example { ..log, weight: 1 }] }
