@@ -7,12 +7,13 @@ import logs/phrases { Counter }
 import report/evidence
 import report/rules
 import report/scores
-import report/warnings
-import training/model { CopiedLog, LabelledLog, Model, Weights }
+import report/warnings as warning_report
+import training/model { Model, Weights }
 import training/saved
 import training/scoring { Division, Percent }
 import training/splits { LeafSize }
 import training/tree
+import training/warnings { Warning }
 import ./inputs { Refusal, refusal }
 
 // Learns which events in a trip's log point to which fault.
@@ -43,10 +44,8 @@ claim before evidence.text(_, _, _) {
   last inputs.count_log(_, _, _, _) returned counted and counted.has_events
 }
 
-// Each kind of warning comes from the one function whose claims say which are due.
-claim never uses warn except [warn_of_absent_phrases]
-claim never uses warn_of_fault except [warn_of_absent_faults]
-claim never uses warn_of_copy except [warn_of_copies]
+// The warnings are all given in one place, and `train`'s claims say which they are.
+claim never uses print_warning except [warn]
 
 fn print(text: Str) {
   io.with_stdout(add => add(text)) catch e { fail refusal("the output is incomplete: {e.text()}") }
@@ -89,40 +88,15 @@ fn save(trained: Model, destination: Path) {
 }
 
 // Warnings don't go through `io.report`, which would cut a long name short.
-fn warn(trained: Model, phrase: Size) {
-  io.print_error("fault-tree: {warnings.absent_phrase(trained, phrase)}")
+fn print_warning(warning: Warning) {
+  io.print_error("fault-tree: warning: {warning_report.text(warning)}")
 }
 
-fn warn_of_fault(fault: Text) { io.print_error("fault-tree: {warnings.absent_fault(fault)}") }
+fn warn(due: [Warning]) {
+  claim print_warning.calls.size == due.size
+  claim before print_warning(warning) { due.get(print_warning.calls.size) == warning }
 
-fn warn_of_copy(log: CopiedLog) { io.print_error("fault-tree: {warnings.copied_log(log)}") }
-
-fn warn_of_absent_phrases(trained: Model, logs: [LabelledLog]) {
-  claim warn.calls.size == model.absent_phrases(trained.phrases.size, logs).size
-  claim before warn(named, phrase) {
-    named == trained
-      and model.absent_phrases(trained.phrases.size, logs).get(warn.calls.size) == phrase
-  }
-
-  for phrase in model.absent_phrases(trained.phrases.size, logs) { warn(trained, phrase) }
-}
-
-fn warn_of_absent_faults(weights: Weights, logs: [LabelledLog]) {
-  claim warn_of_fault.calls.size == model.absent_faults(weights, logs).size
-  claim before warn_of_fault(fault) {
-    model.absent_faults(weights, logs).get(warn_of_fault.calls.size) == fault
-  }
-
-  for fault in model.absent_faults(weights, logs) { warn_of_fault(fault) }
-}
-
-fn warn_of_copies(training: [LabelledLog], held_back: [LabelledLog]) {
-  claim warn_of_copy.calls.size == model.copied_logs(training, held_back).size
-  claim before warn_of_copy(log) {
-    model.copied_logs(training, held_back).get(warn_of_copy.calls.size) == log
-  }
-
-  for log in model.copied_logs(training, held_back) { warn_of_copy(log) }
+  for warning in due { print_warning(warning) }
 }
 
 fn divided_logs(folder: Path, options: Train, counter: Counter) -> Division {
@@ -200,39 +174,14 @@ fn train(folder: Path, options: Train) {
 
   claim if succeeds { rules.text called and scores.text called }
 
-  // Whenever a tree is grown, and only then, its phrases are looked for in all the logs.
-  claim after model.train(_, _, _, _, _) returned _ { warn_of_absent_phrases called }
-  claim before warn_of_absent_phrases(checked, logs) {
-    not warn_of_absent_phrases called
-      and (any model.train(_, _, _, _, _) returned grown { checked == grown })
-      and any divided_logs(_, _, _) returned division {
-        logs == division.training + division.held_back
+  // Whenever a tree is grown, and only then, the warnings that are due for its inputs are given.
+  claim after model.train(_, _, _, _, _) returned _ { warn called }
+  claim before warn(given) {
+    not warn called and any model.train(phrases, _, _, _, weights) returned _ {
+      any divided_logs(_, _, _) returned division {
+        given == warnings.due(phrases, weights, division, options.score_on is not none)
       }
-  }
-
-  // So are the faults that it was given weights for, after the phrases.
-  claim after model.train(_, _, _, _, _) returned _ { warn_of_absent_faults called }
-  claim before warn_of_absent_faults(weights, logs) {
-    warn_of_absent_phrases called
-      and not warn_of_absent_faults called
-      and (any model.train(_, _, _, _, used) returned _ { identical(weights, used) })
-      and any divided_logs(_, _, _) returned division {
-        logs == division.training + division.held_back
-      }
-  }
-
-  // Last, if the held-back logs were chosen, and only then, they're compared with the others.
-  claim if options.score_on is not none {
-    after model.train(_, _, _, _, _) returned _ { warn_of_copies called }
-  }
-
-  claim before warn_of_copies(trained_on, scored) {
-    options.score_on is not none
-      and warn_of_absent_faults called
-      and not warn_of_copies called
-      and any divided_logs(_, _, _) returned division {
-        trained_on == division.training and scored == division.held_back
-      }
+    }
   }
 
   if options.save is some(file) { check_destination(file.path(), folder, options) }
@@ -245,7 +194,8 @@ fn train(folder: Path, options: Train) {
   }
 
   counter = inputs.counter_for(phrases, options.phrases.path())
-  Division { training, held_back } = divided_logs(folder, options, counter)
+  division = divided_logs(folder, options, counter)
+  Division { training, held_back } = division
   sizes = "{training.size.with_noun("log")}, with {held_back.size.with_commas()} held back"
   trained = model.train(
     phrases, training, options.max_depth, options.min_leaf, weights,
@@ -253,10 +203,7 @@ fn train(folder: Path, options: Train) {
     fail refusal("can't train on {sizes}, since --min-leaf is {options.min_leaf}")
   }
 
-  logs = training + held_back
-  warn_of_absent_phrases(trained, logs)
-  warn_of_absent_faults(weights, logs)
-  if options.score_on is not none { warn_of_copies(training, held_back) }
+  warn(warnings.due(phrases, weights, division, are_chosen: options.score_on is not none))
   if options.save is some(file) { save(trained, file.path()) }
 
   score = scoring.score(trained, held_back)

@@ -1,15 +1,13 @@
-// Writes what's worth knowing about the input, though a tree could still be grown from it.
+// Writes a warning. training/warnings.stet finds those that are due.
 pub module
 
-import training/model { CopiedLog, Model }
-import ./wording { phrase_name, safe }
+import training/warnings { Warning }
+import ./wording { quoted, safe }
 
-pub fn absent_phrase(model: Model, phrase: Size) -> Text {
-  "warning: {phrase_name(model, phrase)} occurs in no log"
-}
-
-pub fn absent_fault(fault: Str) -> Text { "warning: no log has the fault \"{safe(fault)}\"" }
-
-pub fn copied_log(log: CopiedLog) -> Text {
-  "warning: {safe(log.name)} is a copy of {safe(log.original)}"
+pub fn text(warning: Warning) -> Text {
+  match warning {
+    :absent_phrase(phrase) => "{quoted(phrase)} occurs in no log"
+    :absent_fault(fault) => "no log has the fault {quoted(fault)}"
+    :copied_log(log) => "{safe(log.name)} is a copy of {safe(log.original)}"
+  }
 }

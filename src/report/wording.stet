@@ -6,7 +6,9 @@ import training/tree { Leaf }
 // Names come from files, so they're kept from sending commands to the terminal.
 internal fn safe(name: Str) -> Text { printf.replace_control_chars(name) }
 
-internal fn phrase_name(model: Model, phrase: Size) -> Text { "\"{safe(model.phrases[phrase])}\"" }
+internal fn quoted(name: Str) -> Text { "\"{safe(name)}\"" }
+
+internal fn phrase_name(model: Model, phrase: Size) -> Text { quoted(model.phrases[phrase]) }
 
 internal fn likeliest_name(model: Model, leaf: Leaf) -> Text { safe(model.likeliest_in(leaf)) }
 

@@ -1,4 +1,5 @@
-// A tree together with the names of its phrases and faults, and the faults' weights.
+// A model is a tree together with the names of its phrases and faults, and the faults' weights.
+// It's trained from labelled logs.
 pub module
 
 import json { Json }
@@ -22,59 +23,6 @@ pub data LabelledLog {
 pub type Weights = Map<Text, Weight>
 
 pub spec fn weight_in(weights: Weights, fault: Text) -> Weight { weights.get(fault) else 1 }
-
-// Returns the positions of the phrases that occur in none of the logs, in order.
-pub fn absent_phrases(phrase_count: Size, logs: [LabelledLog]) -> List<Int> {
-  claim every phrase: Int {
-    result.has(phrase)
-      == (0 <= phrase < phrase_count and every log in logs { log.counts.value.get(phrase) == 0 })
-  }
-
-  claim every i in 1..result.size { result[i - 1] < result[i] }
-
-  List
-    .filled_by(phrase_count, phrase => phrase)
-    .filter(phrase => logs.all(log => log.counts[phrase] == 0))
-}
-
-// Returns the faults that have a weight but label none of the logs, in the weights' order.
-pub fn absent_faults(weights: Weights, logs: [LabelledLog]) -> List<Text> {
-  claim result == weights.keys().filter(fault => every log in logs { log.fault != fault })
-
-  present = Set.of(logs.map(log => log.fault))
-  weights.keys().filter(fault => not present.has(fault))
-}
-
-pub data CopiedLog { name: Text, original: Text }
-
-spec fn first_name_with(digest: Digest, logs: [LabelledLog]) -> Text? {
-  logs.first_where(log => log.fingerprint?.digest == digest)?.fingerprint?.name
-}
-
-// Returns the held-back logs that have the same bytes as a training log, in order, each with the
-// first such training log.
-pub fn copied_logs(training: [LabelledLog], held_back: [LabelledLog]) -> List<CopiedLog> {
-  claim result == held_back.filter_map(log => {
-    own = try log.fingerprint
-    CopiedLog { name: own.name, original: try first_name_with(own.digest, training) }
-  })
-
-  var originals = Map<Digest, Text>()
-  for at, log in training {
-    invariant every digest: Digest {
-      originals.get(digest) == first_name_with(digest, training[..at])
-    }
-
-    if log.fingerprint is some(own) and not originals.has(own.digest) {
-      originals[own.digest] = own.name
-    }
-  }
-
-  held_back.filter_map(log => {
-    own = try log.fingerprint
-    CopiedLog { name: own.name, original: try originals.get(own.digest) }
-  })
-}
 
 // A tie in a leaf goes to the fault that's listed first, so that has to be the first by name.
 // If every fault weighs 1, the weights are left out, as in trees saved before there were any.
