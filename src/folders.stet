@@ -1,4 +1,4 @@
-// Finds the logs in a folder that other programs may be changing.
+// Finds the logs in folders that other programs may be changing. `list` has the order to look in.
 import file_details
 import io
 import system { FileTime, OutsideError }
@@ -24,9 +24,13 @@ pub fn LogFile.read_text(self) -> Text {
 
 pub type Entry = log(LogFile) | unusable(io.Error)
 
+// What's in the logs folder, and in the folder that was chosen for the score, if any. A file may be
+// in both, and may have several names in each.
+pub type Listing { pub readonly logs: List<Entry>, pub readonly chosen: List<Entry> }
+
 // The names that a folder had a moment before it's listed. One look can miss a log that's being
 // moved or saved again, so there are two.
-pub type Glance = names(List<Text>) | failed(io.Error)
+type Glance = names(List<Text>) | failed(io.Error)
 
 fn is_hidden(name: Str) -> Bool { name.split('/').any(part => part.starts_with(".")) }
 
@@ -63,14 +67,14 @@ fn log_file(entry: io.WalkEntry, folder: Path) -> LogFile {
   LogFile { path: entry.path, target, version }
 }
 
-pub fn glance_at(folder: Path) -> Glance {
+fn glance_at(folder: Path) -> Glance {
   entries = walk(folder) catch e { return :failed(e) }
   :names(entries.map(entry => entry.name))
 }
 
 // Lists what's in and below the folder, in order of name. Symbolic links come last, so that adding
 // one doesn't move its log, and change which logs are held back.
-pub fn list(folder: Path, glance: Glance) -> List<Entry> {
+fn entries_in(folder: Path, glance: Glance) -> List<Entry> {
   if glance is :failed(e) { return [:unusable(e)] }
 
   var found = walk(folder) catch e { return [:unusable(e)] }
@@ -83,11 +87,32 @@ pub fn list(folder: Path, glance: Glance) -> List<Entry> {
   found.map(entry => Entry.log(log_file(entry, folder)) catch e { Entry.unusable(e) })
 }
 
-// Fails unless each name still leads to the file that was listed, and that file is untouched.
-pub fn check_unchanged(entries: [Entry]) {
-  for entry in entries {
-    if entry is :log(file) and version_of(file.target else file.path) != file.version {
-      fail io.error(file.path, :changed)
-    }
+// The order of these steps is what keeps a log from being both trained on and scored.
+pub fn list(folder: Path, chosen_folder: Path?) -> Listing {
+  // Both glances come first, so that a log can't slip from one folder to the other unseen.
+  claim before glance_at(_) { not entries_in called }
+
+  // The chosen folder is listed last, so that a log that has just arrived there isn't found only
+  // through the logs folder.
+  claim if chosen_folder is some(chosen) {
+    last entries_in(chosen, _) returned entries and identical(result.chosen, entries)
+  } else {
+    result.chosen.is_empty()
   }
+
+  glance = glance_at(folder)
+  chosen = chosen_folder else return Listing { logs: entries_in(folder, glance), chosen: [] }
+  chosen_glance = glance_at(chosen)
+  logs = entries_in(folder, glance)
+  Listing { logs, chosen: entries_in(chosen, chosen_glance) }
+}
+
+fn has_changed(entry: Entry) -> Bool {
+  entry is :log(file) and version_of(file.target else file.path) != file.version
+}
+
+// Fails unless each name still leads to the file that was listed, and that file is untouched.
+pub fn Listing.check_unchanged(self) {
+  changed = @chosen.first_where(has_changed) else @logs.first_where(has_changed)
+  if changed is some(:log(file)) { fail io.error(file.path, :changed) }
 }

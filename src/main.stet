@@ -15,6 +15,7 @@ import training/splits { LeafSize }
 import training/tree
 import training/warnings { Warning }
 import ./inputs { Refusal, refusal }
+import ./labelled_logs
 
 // Learns which events in a trip's log point to which fault.
 type Command =
@@ -104,16 +105,14 @@ fn divided_logs(folder: Path, options: Train, counter: Counter) -> Division {
     if options.score_on is none {
       any scoring.divide(_, _, _) returned drawn { result == drawn }
     } else {
-      any inputs.read_division(_, _, _) returned chosen { result == chosen }
+      any labelled_logs.read_folders(_, _, _) returned chosen { result == chosen }
     }
   }
 
-  if options.score_on is some(chosen) {
-    return inputs.read_division(folder, chosen.path(), counter)
-  }
+  logs = labelled_logs.read_folders(folder, options.score_on?.path(), counter)
+  if options.score_on is not none { return logs }
 
-  logs = inputs.read_labelled_logs(folder, counter)
-  scoring.divide(logs, options.hold_back else default_hold_back, options.seed)
+  scoring.divide(logs.training, options.hold_back else default_hold_back, options.seed)
 }
 
 fn train(folder: Path, options: Train) {
@@ -124,7 +123,9 @@ fn train(folder: Path, options: Train) {
       and options.score_on is none
       and percent == (options.hold_back else 20)
       and seed == options.seed
-      and any inputs.read_labelled_logs(_, _) returned all_logs { logs == all_logs }
+      and any labelled_logs.read_folders(_, _, _) returned found {
+        logs == found.training and found.held_back.is_empty()
+      }
   }
 
   claim before divided_logs(_, given, _) { not divided_logs called and given == options }
@@ -140,7 +141,7 @@ fn train(folder: Path, options: Train) {
   // Its phrases are those that were counted, in the order of their file.
   claim before model.train(phrases, _, _, _, _) {
     (any inputs.read_phrases(_) returned listed { phrases == listed })
-      and every inputs.read_unseen_logs(_, counter, _, _) returned _ {
+      and every labelled_logs.read_folders(_, _, counter) returned _ {
         phrases == counter.phrases()
       }
   }

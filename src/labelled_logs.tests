@@ -1,4 +1,5 @@
 import file_details
+import io
 import system { FakeDisk }
 
 with Fs, Disk, FileInfo, FileControl = FakeDisk.new()
@@ -45,7 +46,7 @@ fn fill(folder: io.Folder, entries: Entries) -> List<Name> {
 }
 
 fn faults_read() -> List<Text> {
-  read_labelled_logs("logs", Counter(["arc"])).map(log => log.fault)
+  read_folders("logs", none, Counter(["arc"])).training.map(log => log.fault)
 }
 
 test "each log that isn't hidden is read once, however many names it has" (entries: Entries) {
@@ -69,7 +70,7 @@ test "each log is either held back or trained on, wherever its other names are" 
   }
 
   visible = Set.of(names.filter(name => not name.path.starts_with(".")).map(name => name.fault))
-  division = read_division("logs", "logs/month", Counter(["arc"]))
+  division = read_folders("logs", "logs/month", Counter(["arc"]))
   expect division.held_back.map(log => log.fault).sorted() == chosen.keys().sorted()
   expect division.training.map(log => log.fault).sorted()
     == visible.difference(chosen).keys().sorted()
