@@ -57,27 +57,32 @@ fn is_in_folder(path: Path, folder: Path) -> Bool {
   io.stat(folder) is not none and io.is_within(path, folder)
 }
 
+// What --save mustn't write over or into. A refusal names the first that applies.
+table Protected   | description: Str {
+  phrases_or_logs | "the phrases file, or a file in the logs folder"
+  weights         | "the weights file"
+  chosen_logs     | "a file in the --score-on folder"
+}
+
+fn Protected.covers(self, target: Path, folder: Path, options: Train) -> Bool {
+  match self {
+    :phrases_or_logs =>
+      io.is_same_file(target, options.phrases.path()) or is_in_folder(target, folder)
+    :weights => options.weights is some(file) and io.is_same_file(target, file.path())
+    :chosen_logs => options.score_on is some(chosen) and is_in_folder(target, chosen.path())
+  }
+}
+
 fn check_destination(destination: Path, folder: Path, options: Train) {
-  (is_input, is_weights, is_scored) = {
+  at_risk = {
     // A save follows a link even if its target is missing, and `is_within` doesn't.
     target = file_details.resolve_link(destination)
-    (
-      io.is_same_file(target, options.phrases.path()) or is_in_folder(target, folder),
-      options.weights is some(file) and io.is_same_file(target, file.path()),
-      options.score_on is some(chosen) and is_in_folder(target, chosen.path()),
-    )
+    Protected.all.filter(input => input.covers(target, folder, options))
   } catch e {
     fail refusal(e.unquoted())
   }
 
-  if is_input {
-    fail refusal("--save can't name the phrases file, or a file in the logs folder")
-  }
-
-  if is_weights { fail refusal("--save can't name the weights file") }
-  if is_scored {
-    fail refusal("--save can't name a file in the --score-on folder")
-  }
+  if at_risk.first() is some(input) { fail refusal("--save can't name {input.description}") }
 }
 
 fn save(trained: Model, destination: Path) {
