@@ -45,8 +45,14 @@ claim before evidence.text(_, _, _) {
   last inputs.count_log(_, _, _, _) returned counted and counted.has_events
 }
 
-// The warnings are all given in one place, and `train`'s claims say which they are.
+// Each of these is only done in the step of `train` whose claims are about it.
+claim never uses divided_logs except [read_material]
+claim never uses scoring.divide except [divided_logs]
+claim never uses model.train except [grow]
 claim never uses print_warning except [warn]
+claim never uses scoring.score except [print_report]
+claim never uses rules.text except [print_report]
+claim never uses scores.text except [print_report]
 
 fn print(text: Str) {
   io.with_stdout(add => add(text)) catch e { fail refusal("the output is incomplete: {e.text()}") }
@@ -106,6 +112,18 @@ fn warn(due: [Warning]) {
 }
 
 fn divided_logs(folder: Path, options: Train, counter: Counter) -> Division {
+  // Unless the logs to score on are chosen, all that were read are divided once, as the options
+  // say.
+  claim before scoring.divide(logs, percent, seed) {
+    not scoring.divide called
+      and options.score_on is none
+      and percent == (options.hold_back else 20)
+      and seed == options.seed
+      and any labelled_logs.read_folders(_, _, _) returned found {
+        logs == found.training and found.held_back.is_empty()
+      }
+  }
+
   claim if succeeds {
     if options.score_on is none {
       any scoring.divide(_, _, _) returned drawn { result == drawn }
@@ -120,77 +138,32 @@ fn divided_logs(folder: Path, options: Train, counter: Counter) -> Division {
   scoring.divide(logs.training, options.hold_back else default_hold_back, options.seed)
 }
 
-fn train(folder: Path, options: Train) {
-  // Unless the logs to score on are chosen, those that were read are divided once, as the options
-  // say.
-  claim before scoring.divide(logs, percent, seed) {
-    not scoring.divide called
-      and options.score_on is none
-      and percent == (options.hold_back else 20)
-      and seed == options.seed
-      and any labelled_logs.read_folders(_, _, _) returned found {
-        logs == found.training and found.held_back.is_empty()
-      }
-  }
+// All that `train` reads.
+data Material { phrases: List<Text>, weights: Weights, logs: Division }
 
+fn read_material(folder: Path, options: Train) -> Material {
+  // The logs are read and divided once, as the options say.
   claim before divided_logs(_, given, _) { not divided_logs called and given == options }
-
-  // The tree is grown from exactly the logs that weren't held back, within the options' limits.
-  claim before model.train(_, logs, max_depth, min_leaf, _) {
-    not model.train called
-      and max_depth == options.max_depth
-      and min_leaf == options.min_leaf
-      and any divided_logs(_, _, _) returned division { logs == division.training }
+  claim if succeeds {
+    any divided_logs(_, _, _) returned division { result.logs == division }
   }
 
-  // Its phrases are those that were counted, in the order of their file.
-  claim before model.train(phrases, _, _, _, _) {
-    (any inputs.read_phrases(_) returned listed { phrases == listed })
+  // The phrases are those that were counted, in the order of their file.
+  claim if succeeds {
+    (any inputs.read_phrases(_) returned listed { result.phrases == listed })
       and every labelled_logs.read_folders(_, _, counter) returned _ {
-        phrases == counter.phrases()
+        result.phrases == counter.phrases()
       }
   }
 
-  // Its weights are those of the weights file, or none if there isn't one.
-  claim before model.train(_, _, _, _, weights) {
+  // The weights are those of the weights file, or none if there isn't one.
+  claim if succeeds {
     if options.weights is none {
-      weights.size == 0
+      result.weights.size == 0
     } else {
-      any inputs.read_weights(_) returned listed { identical(weights, listed) }
+      any inputs.read_weights(_) returned listed { identical(result.weights, listed) }
     }
   }
-
-  // It's scored on exactly the others, and is the tree that's saved and printed.
-  claim before scoring.score(scored, logs) {
-    (any divided_logs(_, _, _) returned division { logs == division.held_back })
-      and any model.train(_, _, _, _, _) returned grown { scored == grown }
-  }
-
-  claim before save(kept, _) {
-    any model.train(_, _, _, _, _) returned grown { kept == grown }
-  }
-
-  claim before rules.text(shown) {
-    any model.train(_, _, _, _, _) returned grown { shown == grown }
-  }
-
-  claim before scores.text(rows) {
-    any scoring.score(_, _) returned score { rows == score }
-  }
-
-  claim if succeeds { rules.text called and scores.text called }
-
-  // Whenever a tree is grown, and only then, the warnings that are due for its inputs are given.
-  claim after model.train(_, _, _, _, _) returned _ { warn called }
-  claim before warn(given) {
-    not warn called and any model.train(phrases, _, _, _, weights) returned _ {
-      any divided_logs(_, _, _) returned division {
-        given == warnings.due(phrases, weights, division, options.score_on is not none)
-      }
-    }
-  }
-
-  if options.save is some(file) { check_destination(file.path(), folder, options) }
 
   phrases = inputs.read_phrases(options.phrases.path())
   weights: Weights = if options.weights is some(file) {
@@ -200,20 +173,86 @@ fn train(folder: Path, options: Train) {
   }
 
   counter = inputs.counter_for(phrases, options.phrases.path())
-  division = divided_logs(folder, options, counter)
-  Division { training, held_back } = division
-  sizes = "{training.size.with_noun("log")}, with {held_back.size.with_commas()} held back"
-  trained = model.train(
-    phrases, training, options.max_depth, options.min_leaf, weights,
-  ) catch model.TooFewLogs(_) {
-    fail refusal("can't train on {sizes}, since --min-leaf is {options.min_leaf}")
+  Material { phrases, weights, logs: divided_logs(folder, options, counter) }
+}
+
+fn sizes_text(logs: Division) -> Text {
+  "{logs.training.size.with_noun("log")}, with {logs.held_back.size.with_commas()} held back"
+}
+
+fn grow(material: Material, options: Train) -> Model {
+  // The tree is grown from exactly the logs that weren't held back, within the options' limits.
+  claim before model.train(phrases, logs, max_depth, min_leaf, weights) {
+    not model.train called
+      and phrases == material.phrases
+      and logs == material.logs.training
+      and max_depth == options.max_depth
+      and min_leaf == options.min_leaf
+      and identical(weights, material.weights)
   }
 
-  warn(warnings.due(phrases, weights, division, are_chosen: options.score_on is not none))
-  if options.save is some(file) { save(trained, file.path()) }
+  claim succeeds == model.train returned _
+  claim if succeeds {
+    any model.train(_, _, _, _, _) returned grown { result == grown }
+  }
 
-  score = scoring.score(trained, held_back)
-  print("Trained on {sizes}.\n\n{rules.text(trained)}\n{scores.text(score)}")
+  Material { phrases, weights, logs } = material
+  model.train(
+    phrases, logs.training, options.max_depth, options.min_leaf, weights,
+  ) catch model.TooFewLogs(_) {
+    fail refusal("can't train on {sizes_text(logs)}, since --min-leaf is {options.min_leaf}")
+  }
+}
+
+fn print_report(trained: Model, logs: Division) {
+  // The report has this tree's rules, and its score on exactly the logs that were held back.
+  claim rules.text called and scores.text called
+  claim before rules.text(shown) { shown == trained }
+  claim before scoring.score(scored, held_back) {
+    scored == trained and held_back == logs.held_back
+  }
+
+  claim before scores.text(rows) {
+    any scoring.score(_, _) returned score { rows == score }
+  }
+
+  score = scoring.score(trained, logs.held_back)
+  print("Trained on {sizes_text(logs)}.\n\n{rules.text(trained)}\n{scores.text(score)}")
+}
+
+fn train(folder: Path, options: Train) {
+  // One tree is grown, from one reading of the files, with the options that were given.
+  claim before read_material(_, given) { not read_material called and given == options }
+  claim before grow(material, given) {
+    not grow called
+      and given == options
+      and any read_material(_, _) returned found { identical(material, found) }
+  }
+
+  // Whenever a tree is grown, and only then, the warnings that are due for it are given.
+  claim after grow(_, _) returned _ { warn called }
+  claim before warn(due) {
+    not warn called and any grow(used, _) returned _ {
+      due == warnings.due(used.phrases, used.weights, used.logs, options.score_on is not none)
+    }
+  }
+
+  // That's the tree that's saved and reported on.
+  claim before save(kept, _) { grow returned kept }
+  claim before print_report(shown, logs) {
+    any grow(used, _) returned grown { shown == grown and logs == used.logs }
+  }
+
+  claim if succeeds { print_report called }
+
+  if options.save is some(file) { check_destination(file.path(), folder, options) }
+
+  material = read_material(folder, options)
+  trained = grow(material, options)
+  are_chosen = options.score_on is not none
+  warn(warnings.due(material.phrases, material.weights, material.logs, are_chosen))
+  if options.save is some(file) { save(trained, file.path()) }
+  print_report(trained, material.logs)
 }
 
 // A log that's refused doesn't keep the others from getting their answers.
