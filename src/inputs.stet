@@ -39,7 +39,7 @@ pub fn read_weights(path: Path) -> Weights {
 
   text = read_text(path)
   weights.parse(text) catch e {
-    fail refusal("{path.text()}:{e.number}: {e.mistake.message}")
+    fail refusal("{path.text()}:{e.number}: {e.problem.message}")
   }
 }
 
@@ -65,7 +65,7 @@ fn count_log(text: Str, source: Path, counter: Counter, labels: trip.Labels) -> 
   }
 
   log = trip.parse(text, labels) catch e {
-    fail refusal("{source.text()}:{e.number}: {e.mistake.message}")
+    fail refusal("{source.text()}:{e.number}: {e.problem.message}")
   }
 
   CountedLog {

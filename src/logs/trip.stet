@@ -10,14 +10,14 @@ import ./lines
 // The events have no timestamps, so that a phrase such as "06" is never found in one.
 pub data Trip { events: List<Str>, fault: Str? }
 
-pub table Mistake | message: Str {
+pub table Problem | message: Str {
   no_timestamp    | "expected a timestamp and an event, or \"fault: NAME\""
   no_event        | "there's no event after the timestamp"
   blank_fault     | "there's no name after \"fault:\""
   second_fault    | "the log already has a different fault"
 }
 
-pub data BadLine { number: Int, mistake: Mistake }
+pub data BadLine { number: Int, problem: Problem }
 
 const zone_starts = ascii_set("Z+-")
 
@@ -63,15 +63,15 @@ pub fn parse(text: Str, labels: Labels = :checked) -> Trip fails BadLine {
       if labels is :ignored { continue }
 
       name = lines.trim(label)
-      if name.is_empty() { fail BadLine { number, mistake: :blank_fault } }
+      if name.is_empty() { fail BadLine { number, problem: :blank_fault } }
       if fault is some(earlier) and earlier != name {
-        fail BadLine { number, mistake: :second_fault }
+        fail BadLine { number, problem: :second_fault }
       }
 
       fault = name
     } else {
-      event = after_timestamp(line) else fail BadLine { number, mistake: :no_timestamp }
-      if event.is_empty() { fail BadLine { number, mistake: :no_event } }
+      event = after_timestamp(line) else fail BadLine { number, problem: :no_timestamp }
+      if event.is_empty() { fail BadLine { number, problem: :no_event } }
       events.push(event)
     }
   }

@@ -43,14 +43,14 @@ test "a line without a real timestamp is refused" {
     "06:14:60 arc",
     "06:14ZZ arc",
   )
-  expect parse("\n{line}") fails BadLine { number: 2, mistake: :no_timestamp }
+  expect parse("\n{line}") fails BadLine { number: 2, problem: :no_timestamp }
 }
 
 test "a missing event, a blank fault and two faults are refused" {
   padding = each(Padding.all).text
-  expect parse("06:14 {padding}") fails BadLine { number: 1, mistake: :no_event }
-  expect parse("fault: {padding}") fails BadLine { number: 1, mistake: :blank_fault }
-  expect parse("fault: ice\nfault: door") fails BadLine { number: 2, mistake: :second_fault }
+  expect parse("06:14 {padding}") fails BadLine { number: 1, problem: :no_event }
+  expect parse("fault: {padding}") fails BadLine { number: 1, problem: :blank_fault }
+  expect parse("fault: ice\nfault: door") fails BadLine { number: 2, problem: :second_fault }
 }
 
 table Stamp | text: Str {
@@ -96,7 +96,7 @@ test "every event is read, in order and as it was written" (
 
 test "a bad line is numbered rightly, however the lines before it end" (endings: List<Ending>) {
   text = endings.map(ending => "06:14 arc{ending.text}").join("")
-  expect parse("{text}arc") fails BadLine { number: endings.size + 1, mistake: :no_timestamp }
+  expect parse("{text}arc") fails BadLine { number: endings.size + 1, problem: :no_timestamp }
 }
 
 test "a damaged log is read or refused, and never crashes" (position: u8, inserted: Text) {

@@ -27,16 +27,16 @@ test "a line that doesn't begin with a weight is refused" {
     "٥ ice",
     "18446744073709551621 ice",
   )
-  expect parse(line) fails BadLine { number: 1, mistake: :bad_weight }
+  expect parse(line) fails BadLine { number: 1, problem: :bad_weight }
 }
 
 test "a weight with no fault is refused" {
-  expect parse(each("5", "5 \t", "5 \u{200b}")) fails BadLine { number: 1, mistake: :no_fault }
+  expect parse(each("5", "5 \t", "5 \u{200b}")) fails BadLine { number: 1, problem: :no_fault }
 }
 
 test "the first bad line is named, and blank lines are counted" {
   text = ["5 ice", "", "5 \u{a0}ice", "junk"].join(each("\n", "\r\n", "\r"))
-  expect parse(text) fails BadLine { number: 3, mistake: :repeated }
+  expect parse(text) fails BadLine { number: 3, problem: :repeated }
 }
 
 table Gap | text: Str {

@@ -5,17 +5,17 @@ import training/scoring { FaultScore, Mistake }
 import ./wording { safe }
 
 // This rounds down, so that 100% means no mistakes.
-fn share_text(right: Int, total: Int) -> Text {
+fn right_text(right: Int, total: Int) -> Text {
   "{right.with_commas()} of {total.with_commas()} right ({right * 100 / total}%)"
 }
 
 pub fn text(rows: [FaultScore]) -> Text {
   if rows.is_empty() { return "No logs were held back, so there's no score.\n" }
 
-  overall = share_text(rows.sum(row => row.right), rows.sum(row => row.total))
+  overall = right_text(rows.sum(row => row.right), rows.sum(row => row.total))
   var out = "Score on the held-back logs: {overall}\n"
   for row in rows {
-    out.add("    {safe(row.fault)}: {share_text(row.right, row.total)}\n")
+    out.add("    {safe(row.fault)}: {right_text(row.right, row.total)}\n")
     for mistake in row.mistakes {
       out.add("        {mistake.logs.with_commas()} taken for {safe(mistake.taken_for)}\n")
     }

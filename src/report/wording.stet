@@ -12,10 +12,10 @@ internal fn phrase_name(model: Model, phrase: Size) -> Text { quoted(model.phras
 
 internal fn likeliest_name(model: Model, leaf: Leaf) -> Text { safe(model.likeliest_in(leaf)) }
 
-fn share_text(model: Model, leaf: Leaf, fault: Size) -> Text {
-  share = "{leaf.mix[fault].with_commas()} {safe(model.faults[fault])}"
+fn mix_part_text(model: Model, leaf: Leaf, fault: Size) -> Text {
+  logs = "{leaf.mix[fault].with_commas()} {safe(model.faults[fault])}"
   weight = model.weight(fault)
-  if weight == 1 { share } else { "{share} at weight {weight}" }
+  if weight == 1 { logs } else { "{logs} at weight {weight}" }
 }
 
 // Lists the faults that the leaf holds, with the most logs times weight first, as in
@@ -24,6 +24,6 @@ internal fn mix_text(model: Model, leaf: Leaf) -> Text {
   var held = List.filled_by(leaf.mix.size, fault => fault).filter(fault => leaf.mix[fault] > 0)
   weighted = model.weighted_mix(leaf)
   held.sort_by_int(fault => -weighted[fault])
-  shares = held.map(fault => share_text(model, leaf, fault))
-  "{leaf.mix.sum().with_noun("log")}: {shares.join(", ")}"
+  parts = held.map(fault => mix_part_text(model, leaf, fault))
+  "{leaf.mix.sum().with_noun("log")}: {parts.join(", ")}"
 }

@@ -23,13 +23,12 @@ pub spec fn is_above(a: Fraction, b: Fraction) -> Bool {
   a.numerator * b.denominator > b.numerator * a.denominator
 }
 
-// All that impurity depends on: the number of logs, and the sum of each fault's count squared.
-// In both, a log counts as many times as its weight.
-pub spec data Group { size: Int, squares: Int }
+// All that impurity depends on: the logs' total weight, and the sum of each fault's weight squared.
+pub spec data Group { weight: Int, squares: Int }
 
 pub spec fn group(logs: [Example], fault_count: Int) -> Group {
   Group {
-    size: weight_of(logs),
+    weight: weight_of(logs),
     squares: range_list(0, fault_count)
       .sum(fault => weight_with(logs, fault) * weight_with(logs, fault)),
   }
@@ -37,38 +36,38 @@ pub spec fn group(logs: [Example], fault_count: Int) -> Group {
 
 // One minus the sum of each fault's share squared.
 pub spec fn impurity(logs: Group) -> Fraction {
-  minus(fraction(1, 1), fraction(logs.squares, logs.size * logs.size))
+  minus(fraction(1, 1), fraction(logs.squares, logs.weight * logs.weight))
 }
 
-// The parent's impurity, less each side's, weighted by its share of the logs.
+// The parent's impurity, less each side's, in proportion to its share of the weight.
 pub spec fn gain(parent: Group, low: Group, high: Group) -> Fraction {
   opaque
-  low_part = times(fraction(low.size, parent.size), impurity(low))
-  high_part = times(fraction(high.size, parent.size), impurity(high))
+  low_part = times(fraction(low.weight, parent.weight), impurity(low))
+  high_part = times(fraction(high.weight, parent.weight), impurity(high))
   minus(minus(impurity(parent), low_part), high_part)
 }
 
 // A quicker way to rank the splits of one parent, as the next lemmas show.
 pub spec fn purity(low: Group, high: Group) -> Fraction {
-  fraction(low.squares * high.size + high.squares * low.size, low.size * high.size)
+  fraction(low.squares * high.weight + high.squares * low.weight, low.weight * high.weight)
 }
 
 pub spec fn divides(parent: Group, low: Group, high: Group) -> Bool {
-  low.size > 0 and high.size > 0 and low.size + high.size == parent.size
+  low.weight > 0 and high.weight > 0 and low.weight + high.weight == parent.weight
 }
 
-// The gain is (purity - parent.squares / parent.size) / parent.size.
+// The gain is (purity - parent.squares / parent.weight) / parent.weight.
 proof fn gain_from_purity(parent: Group, low: Group, high: Group) {
   require divides(parent, low, high)
 
-  spec n = parent.size
+  spec n = parent.weight
   spec p = purity(low, high)
   claim gain(parent, low, high).denominator == n * n * n * n * p.denominator * p.denominator
   claim gain(parent, low, high).numerator
     == n * n * p.denominator * (n * p.numerator - parent.squares * p.denominator)
 
-  spec a = low.size
-  spec b = high.size
+  spec a = low.weight
+  spec b = high.weight
   spec low_part = times(fraction(a, n), impurity(low))
   spec high_part = times(fraction(b, n), impurity(high))
   spec rest = minus(impurity(parent), low_part)
@@ -104,7 +103,7 @@ pub proof fn gain_is_positive(parent: Group, low: Group, high: Group) {
   require divides(parent, low, high)
   claim gain(parent, low, high).denominator > 0
   claim is_above(gain(parent, low, high), fraction(0, 1))
-    == is_above(purity(low, high), fraction(parent.squares, parent.size))
+    == is_above(purity(low, high), fraction(parent.squares, parent.weight))
 
   gain_from_purity(parent, low, high)
 }
@@ -122,7 +121,7 @@ pub proof fn purity_ranks_gains(
 
   gain_from_purity(parent, low, high)
   gain_from_purity(parent, other_low, other_high)
-  spec n = parent.size
+  spec n = parent.weight
   spec p = purity(low, high)
   spec q = purity(other_low, other_high)
   spec a = gain(parent, low, high)

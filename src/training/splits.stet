@@ -106,8 +106,8 @@ fn sum_of_squares(mix: WeightedMix) -> i128 {
 
 fn purity_of(low: WeightedMix, low_weight: Int, high: WeightedMix, high_weight: Int) -> Purity {
   claim exact(result) == gini.purity(
-    gini.Group { size: low_weight, squares: squares(low) },
-    gini.Group { size: high_weight, squares: squares(high) },
+    gini.Group { weight: low_weight, squares: squares(low) },
+    gini.Group { weight: high_weight, squares: squares(high) },
   )
 
   Purity {
@@ -183,9 +183,9 @@ fn candidates(
     high[point.fault] -= point.weight
     low_weight += point.weight
     proof mixes_advance(low_before, high_before, low, high, points, at, shape)
-    low_size = at + 1
-    high_size = points.size - low_size
-    if low_size >= min_leaf and high_size >= min_leaf and point.count < points[at + 1].count {
+    low_logs = at + 1
+    high_logs = points.size - low_logs
+    if low_logs >= min_leaf and high_logs >= min_leaf and point.count < points[at + 1].count {
       purity = purity_of(low, low_weight, high, whole_weight - low_weight)
       candidate = Candidate { split: Split { phrase, threshold: point.count }, purity }
       proof sides_at(points, at, examples, candidate.split, shape, low, high)

@@ -12,6 +12,8 @@ pub data Branch { split: Split, low: Node, high: Node }
 pub Node is Json { tag = :member("type") }
 
 // Returns whether the tree names only phrases and faults that exist, and has logs in every leaf.
+// 2^56 is the largest Size. Each count in a mix is a Size already, but a damaged file could have so
+// many huge ones that their total, which the reports print, would overflow.
 pub fn Node.fits(self, shape: Shape) -> Bool {
   match self {
     :leaf(leaf) =>

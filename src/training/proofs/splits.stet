@@ -197,9 +197,9 @@ proof fn sides_at(
   require are_mixes_at(low, high, points, at + 1, shape)
   claim low_side(logs, split).size == at + 1 and high_side(logs, split).size == points.size - at - 1
   claim group(low_side(logs, split), shape.fault_count)
-    == gini.Group { size: points[..at + 1].sum(point => point.weight), squares: squares(low) }
+    == gini.Group { weight: points[..at + 1].sum(point => point.weight), squares: squares(low) }
   claim group(high_side(logs, split), shape.fault_count) == gini.Group {
-    size: weight_of(logs) - points[..at + 1].sum(point => point.weight),
+    weight: weight_of(logs) - points[..at + 1].sum(point => point.weight),
     squares: squares(high),
   }
 
