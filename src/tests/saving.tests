@@ -1,4 +1,4 @@
-// What --save writes, and what it never writes over. test/run.sh tries it through real links.
+// What --save writes, and what it never writes over. test/links.sh tries it through real links.
 import server/scenarios {
   CommandResult, check_all_or_nothing, check_concurrent, read_file, run_command,
 }
