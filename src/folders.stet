@@ -100,6 +100,11 @@ pub fn list(folder: Path, chosen_folder: Path?) -> Listing {
     result.chosen.is_empty()
   }
 
+  // Nothing that's found is left out.
+  claim every entries_in(_, _) returned entries {
+    identical(entries, result.logs) or identical(entries, result.chosen)
+  }
+
   glance = glance_at(folder)
   chosen = chosen_folder else return Listing { logs: entries_in(folder, glance), chosen: [] }
   chosen_glance = glance_at(chosen)
