@@ -26,7 +26,8 @@ spec fn were_all_read(entries: [Entry]) -> Bool {
 // Reads each listed log that hasn't been seen yet, under any name. A bad log is never skipped,
 // since that would change the tree, but all the bad ones are reported together.
 fn read_unseen(entries: [Entry], reader: LogReader, edit seen: Set<FileId>) -> List<LabelledLog> {
-  claim if succeeds { are_the_logs_read(result) and result.size <= entries.size }
+  claim if succeeds { are_the_logs_read(result) }
+  claim if succeeds and (old seen).is_empty() { result.is_empty() == entries.is_empty() }
 
   // No file is read if it was seen before, and each one that's found is seen from then on.
   claim before LogReader.read_log(_, file) {
@@ -39,7 +40,8 @@ fn read_unseen(entries: [Entry], reader: LogReader, edit seen: Set<FileId>) -> L
   }
 
   var logs = List<LabelledLog>(), reasons = List<Text>()
-  for entry in entries {
+  for at, entry in entries {
+    invariant if reasons.is_empty() and (old seen).is_empty() { logs.is_empty() == (at == 0) }
     invariant if reasons.is_empty() { are_the_logs_read(logs) }
     invariant every id: FileId { seen.has(id) == ((old seen).has(id) or was_read(id)) }
 
