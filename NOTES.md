@@ -40,6 +40,6 @@
 - Gains are compared exactly for up to 2^26 training logs (67 million), whatever their weights. Beyond that the program may stop on an overflow, but won't choose a wrong split.
 
 ### Saving and predicting
-- `--save` replaces any existing file that isn't an input, even a log that's outside the two folders. A tree of 128 levels or more can be printed, but not saved. If a save fails, the tree isn't printed either.
+- `--save` refuses the phrases file, the weights file and anything inside the two folders. It replaces any other file, even a log. A tree of 128 levels or more can be printed, but not saved. If a save fails, the tree isn't printed either.
 - The warnings come as soon as the tree is grown, so they're given even if saving or printing it then fails.
 - `predict` ignores a log's `fault:` lines, even if they're blank or disagree, so it takes two logs in one file for one trip. It carries on past a bad log, names it at the end and exits with 1.
